@@ -1,0 +1,20 @@
+# Notes
+
+## Open questions
+- **May any beekeeper supply any contract?** SPEC.md has no invitations, so yes: a contract is an open offer, filled first come, first served. The admin chooses who has an account.
+- **Is a weak hive that isn't replaced still paid?** SPEC.md only says that the average picks the band. So it's paid at the band's rate, and its weakness pulls the average down.
+- **What if none of a beekeeper's hives on a contract is ever sampled?** There's no average, so no band, and nothing is owed. The report says `unsampled`, so that a grower can tell this from weak hives.
+- **Does "owed" leave out what's been paid?** SPEC.md has no payments, so it's all that has been earned.
+
+## What must always hold
+1. I pay, or am paid, the rate of the band that the average of that beekeeper's sampled hives on that contract reaches, and the inspections shown with an amount are the ones that made it.
+2. I never pay for more hives than my contract asks for, and a hive and its replacement cost me one hive.
+3. A hive is only replaced if its latest inspection found it below the contract's minimum. It's replaced once at most, and its replacement never is.
+4. No hive comes to my field from a quarantined apiary, not even as a replacement.
+5. A hive that I rent isn't rented to someone else at the same time.
+6. Nobody rewrites a contract's terms, a placement or an inspection afterward.
+7. Nobody acts in my name or outside their role, and no other grower or beekeeper sees my hives, their inspections or what I owe.
+
+## Other rules
+- A hive and its replacement share one *slot* of the contract, and a slot gives the average one reading at most: the replacement's latest inspection, or until it has one, the original's. So swapping a weak hive gains nothing until an inspector has seen the new one.
+- Hives that are already placed when a quarantine begins stay where they are, and are inspected, replaced and paid like any others. Their placements show that the apiary is quarantined.
