@@ -1,12 +1,15 @@
 // Who is calling, and which rows they may reach. A statement can only name a table through one of
 // these functions, so a handler can't forget whose rows it's for.
 
+import error
 import json { Json }
 import keys
 import sql { Row }
 import server/auth
-import server/http { Staff }
+import server/http { SignedIn, Staff }
+import server/row_ids
 import server/tables
+import server/verbs { NoDatabase }
 
 // ## Callers
 
@@ -36,6 +39,34 @@ pub fn sign_in(request: http.SignInRequest, admin_token: keys.Key) -> auth.SignI
   })
 }
 
+// Anyone with an account. Their role decides which rows they may read.
+pub check Party { id: Int, role: Role }
+
+pub Party is verbs.Caller<Text> {
+  checks = ["account"]
+  fn admit(take by: SignedIn<Text>, _given: (), edit _tx: NoDatabase) -> Party {
+    role = Role.all.get(by.role) else fail error.forbidden()
+    Party { id: account_id(by, role), role }
+  }
+}
+
+pub check Beekeeper { pub readonly id: Int }
+
+pub Beekeeper is verbs.Caller<Text> {
+  checks = ["beekeeper"]
+  fn admit(take by: SignedIn<Text>, _given: (), edit _tx: NoDatabase) -> Beekeeper {
+    Beekeeper { id: account_id(by, :beekeeper) }
+  }
+}
+
+// Fails with 403 unless the caller has exactly this role.
+fn account_id(caller: SignedIn<Text>, role: Role) -> Int {
+  claim succeeds == (caller.role == Int(role))
+
+  if caller.role != Int(role) { fail error.forbidden() }
+  caller.id.to_int() else panic("sign_in names an account by its number")
+}
+
 // ## Accounts
 
 pub type Accounts {}
@@ -47,4 +78,50 @@ Accounts is tables.Shared {
 
 pub fn accounts_for_admin(admin: Staff<Text>) -> sql.Writable<Accounts, sql.Everyone> {
   Accounts.whole().for_staff(admin)
+}
+
+// ## Apiaries and hives
+
+pub type Apiaries {}
+
+Apiaries is tables.Shared {
+  name = "apiary"
+  fixed = ["beekeeper_id"]
+}
+
+pub Apiaries is row_ids.Table {
+  Key = Int
+  fn column() -> row_ids.Column { Apiaries.whole().ids_in("id") }
+}
+
+pub fn Party.apiaries(self) -> sql.Rows<Apiaries> {
+  Apiaries.rows().read_only().where(match @role {
+    :beekeeper => "beekeeper_id = {@id}"
+    :grower => "false"
+    :inspector => "true"
+  })
+}
+
+pub fn Beekeeper.apiaries(self) -> sql.Writable<Apiaries, sql.Everyone> {
+  Apiaries.rows().restrict_to("beekeeper_id = {@id}")
+}
+
+pub type Hives {}
+Hives is tables.Shared { name = "hive" }
+
+pub Hives is row_ids.Table {
+  Key = Int
+  fn column() -> row_ids.Column { Hives.whole().ids_in("id") }
+}
+
+pub fn Party.hives(self) -> sql.Rows<Hives> {
+  Hives.rows().read_only().where(match @role {
+    :beekeeper => "beekeeper_id = {@id}"
+    :grower => "false"
+    :inspector => "true"
+  })
+}
+
+pub fn Beekeeper.hives(self) -> sql.Writable<Hives, sql.Everyone> {
+  Hives.rows().restrict_to("beekeeper_id = {@id}")
 }

@@ -1,5 +1,6 @@
 // The tables, and the rules that the database keeps whichever route writes to it.
 import server/db
+import server/db_rules
 import server/idempotency_sql
 
 pub type Migrations {}
@@ -20,5 +21,27 @@ pub Migrations is db.Schema {
           token_hash bytea unique)
         """,
     ),
+    db.step(
+      "create_apiary_and_hive",
+      """
+        create table apiary (
+          id bigserial primary key,
+          beekeeper_id bigint not null references account,
+          name text not null,
+          unique (beekeeper_id, name),
+          unique (beekeeper_id, id));
+        create table hive (
+          id bigserial primary key,
+          beekeeper_id bigint not null,
+          apiary_id bigint not null,
+          tag text not null,
+          foreign key (beekeeper_id, apiary_id) references apiary (beekeeper_id, id),
+          unique (beekeeper_id, tag),
+          unique (apiary_id, id))
+        """,
+    ),
+
+    // Moving a hive to another apiary would be a way around a quarantine.
+    db_rules.on_update("hive_is_final", "hive", "false"),
   ]
 }

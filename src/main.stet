@@ -12,10 +12,12 @@ import server/db { Db }
 import server/http
 import ./access
 import ./accounts
+import ./apiaries
 import ./database
 
 fn add_routes(edit router: http.Router<Text>) {
   accounts.add_routes(edit router)
+  apiaries.add_routes(edit router)
   router.health("/healthz", () => true)
 }
 

@@ -3,7 +3,7 @@
 import json
 import keys { FakeKeys }
 import server/db { Schema }
-import server/scenarios { TestClient, as_user }
+import server/scenarios { Reply, TestClient, as_user }
 import server/test_db
 import ./access { Role }
 import ./database
@@ -28,4 +28,24 @@ pub fn join(name: Str, role: Role) -> TestClient {
   body = json.object().put("name", name).put("role", role).finish()
   id = admin().post("/accounts", body).int_at("id")
   with_token(name, admin().post("/accounts/{id}/token", "").text_at("token"))
+}
+
+// Returns the id of what a request has added.
+pub fn created(reply: Reply) -> Int {
+  expect reply.status() == 201
+  reply.int_at("id")
+}
+
+// Returns the code of the rule that has refused a request.
+pub fn refusal(reply: Reply) -> Text {
+  expect reply.status() == 409
+  reply.text_at("code")
+}
+
+pub fn new_apiary(keeper: TestClient, name: Str) -> Int {
+  created(keeper.post("/apiaries", json.object().put("name", name).finish()))
+}
+
+pub fn new_hive(keeper: TestClient, apiary: Int, tag: Str) -> Int {
+  created(keeper.post("/apiaries/{apiary}/hives", json.object().put("tag", tag).finish()))
 }

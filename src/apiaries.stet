@@ -1,0 +1,52 @@
+// Beekeepers register their apiaries, and the hives that come from each.
+import error
+import json { Json }
+import sql { Row }
+import server/db { Page, Tx }
+import server/http { Created }
+import server/row_ids { Id }
+import server/verbs { Verbs }
+import ./access { Apiaries, Beekeeper, Hives, Party }
+import ./inputs { Name, Paging }
+
+pub fn add_routes(edit router: http.Router<Text>) {
+  router.read("GET /apiaries", list_apiaries)
+  router.change("POST /apiaries", add_apiary)
+  router.query("GET /apiaries/:id/hives", list_hives)
+  router.change("POST /apiaries/:id/hives", add_hive)
+}
+
+data Apiary is Json, Row { id: Id<Apiaries>, beekeeper_id: Int, name: Text }
+
+fn list_apiaries(party: Party, paging: Paging) -> Page<Apiary> {
+  db.page<Apiary>(party.apiaries(), "id", paging.page())
+}
+
+data NewApiary is Json { name: Name }
+
+fn add_apiary(keeper: Beekeeper, edit tx: Tx, new: NewApiary) -> Created<Apiary> {
+  added = tx.execute_one<Apiary>("""
+    insert into {keeper.apiaries()} (beekeeper_id, name) values ({keeper.id}, {new.name})
+    on conflict (beekeeper_id, name) do nothing returning *
+    """)
+  Created(added else fail error.conflict("You have an apiary of that name.", code: "name_taken"))
+}
+
+data Hive is Json, Row { id: Id<Hives>, apiary_id: Id<Apiaries>, tag: Text }
+
+fn list_hives(party: Party, edit tx: Tx, id: Id<Apiaries>, paging: Paging) -> Page<Hive> {
+  apiary = error.found(tx.find<Apiary>(party.apiaries(), id))
+  tx.page<Hive>(party.hives().where("apiary_id = {apiary.id}"), "id", paging.page())
+}
+
+data NewHive is Json { tag: Name }
+
+fn add_hive(keeper: Beekeeper, edit tx: Tx, id: Id<Apiaries>, new: NewHive) -> Created<Hive> {
+  apiary = error.found(tx.find<Apiary>(keeper.apiaries(), id))
+  added = tx.execute_one<Hive>("""
+    insert into {keeper.hives()} (beekeeper_id, apiary_id, tag)
+    values ({keeper.id}, {apiary.id}, {new.tag})
+    on conflict (beekeeper_id, tag) do nothing returning *
+    """)
+  Created(added else fail error.conflict("You have a hive with that tag.", code: "tag_taken"))
+}
