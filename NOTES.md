@@ -19,3 +19,4 @@
 - A hive and its replacement share one *slot* of the contract, and a slot gives the average one reading at most: the replacement's latest inspection, or until it has one, the original's. So swapping a weak hive gains nothing until an inspector has seen the new one.
 - Hives that are already placed when a quarantine begins stay where they are, and are inspected, replaced and paid like any others. Their placements show that the apiary is quarantined.
 - A hive stays with the apiary that it was registered in. Its tag is unique among its beekeeper's hives, as an apiary's name is among their apiaries. Both are compared exactly.
+- A quarantine begins when it's declared, and lasts until any inspector lifts it. An apiary that's under several is free once all are lifted.

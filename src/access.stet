@@ -6,8 +6,9 @@ import json { Json }
 import keys
 import sql { Row }
 import server/auth
+import server/db { Tx }
 import server/http { SignedIn, Staff }
-import server/row_ids
+import server/row_ids { Id }
 import server/tables
 import server/verbs { NoDatabase }
 
@@ -59,6 +60,15 @@ pub Beekeeper is verbs.Caller<Text> {
   }
 }
 
+pub check Inspector { pub readonly id: Int }
+
+pub Inspector is verbs.Caller<Text> {
+  checks = ["inspector"]
+  fn admit(take by: SignedIn<Text>, _given: (), edit _tx: NoDatabase) -> Inspector {
+    Inspector { id: account_id(by, :inspector) }
+  }
+}
+
 // Fails with 403 unless the caller has exactly this role.
 fn account_id(caller: SignedIn<Text>, role: Role) -> Int {
   claim succeeds == (caller.role == Int(role))
@@ -106,6 +116,13 @@ pub fn Beekeeper.apiaries(self) -> sql.Writable<Apiaries, sql.Everyone> {
   Apiaries.rows().restrict_to("beekeeper_id = {@id}")
 }
 
+data Locked is Row { id: Int }
+
+// Whatever quarantines an apiary or sends out one of its hives takes this lock first.
+pub fn lock_apiary(edit tx: Tx, id: Id<Apiaries>) {
+  _ = error.found(tx.find_for_update<Locked>(Apiaries.rows(), id))
+}
+
 pub type Hives {}
 Hives is tables.Shared { name = "hive" }
 
@@ -125,3 +142,23 @@ pub fn Party.hives(self) -> sql.Rows<Hives> {
 pub fn Beekeeper.hives(self) -> sql.Writable<Hives, sql.Everyone> {
   Hives.rows().restrict_to("beekeeper_id = {@id}")
 }
+
+// ## Quarantines
+
+pub type Quarantines {}
+
+Quarantines is tables.Shared {
+  name = "quarantine"
+  fixed = ["apiary_id", "reason", "declared_by", "declared_at"]
+}
+
+pub Quarantines is row_ids.Table {
+  Key = Int
+  fn column() -> row_ids.Column { Quarantines.whole().ids_in("id") }
+}
+
+pub fn Party.quarantines(self) -> sql.Rows<Quarantines> {
+  Quarantines.rows().read_only().where("apiary_id in (select apiary.id from {@apiaries()})")
+}
+
+pub fn Inspector.quarantines(self) -> sql.Writable<Quarantines, sql.Everyone> { Quarantines.rows() }

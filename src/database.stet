@@ -43,5 +43,20 @@ pub Migrations is db.Schema {
 
     // Moving a hive to another apiary would be a way around a quarantine.
     db_rules.on_update("hive_is_final", "hive", "false"),
+    db.step(
+      "create_quarantine",
+      """
+        create table quarantine (
+          id bigserial primary key,
+          apiary_id bigint not null references apiary,
+          reason text not null,
+          declared_by bigint not null references account,
+          declared_at timestamptz not null,
+          lifted_by bigint references account,
+          lifted_at timestamptz,
+          check ((lifted_by is null) = (lifted_at is null)));
+        create index quarantine_by_apiary on quarantine (apiary_id, id)
+        """,
+    ),
   ]
 }

@@ -14,10 +14,12 @@ import ./access
 import ./accounts
 import ./apiaries
 import ./database
+import ./quarantines
 
 fn add_routes(edit router: http.Router<Text>) {
   accounts.add_routes(edit router)
   apiaries.add_routes(edit router)
+  quarantines.add_routes(edit router)
   router.health("/healthz", () => true)
 }
 

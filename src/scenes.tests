@@ -49,3 +49,7 @@ pub fn new_apiary(keeper: TestClient, name: Str) -> Int {
 pub fn new_hive(keeper: TestClient, apiary: Int, tag: Str) -> Int {
   created(keeper.post("/apiaries/{apiary}/hives", json.object().put("tag", tag).finish()))
 }
+
+pub fn new_quarantine(inspector: TestClient, apiary: Int) -> Int {
+  created(inspector.post("/apiaries/{apiary}/quarantines", `{"reason":"Foulbrood"}`))
+}
