@@ -60,6 +60,15 @@ pub Beekeeper is verbs.Caller<Text> {
   }
 }
 
+pub check Grower { pub readonly id: Int }
+
+pub Grower is verbs.Caller<Text> {
+  checks = ["grower"]
+  fn admit(take by: SignedIn<Text>, _given: (), edit _tx: NoDatabase) -> Grower {
+    Grower { id: account_id(by, :grower) }
+  }
+}
+
 pub check Inspector { pub readonly id: Int }
 
 pub Inspector is verbs.Caller<Text> {
@@ -162,3 +171,36 @@ pub fn Party.quarantines(self) -> sql.Rows<Quarantines> {
 }
 
 pub fn Inspector.quarantines(self) -> sql.Writable<Quarantines, sql.Everyone> { Quarantines.rows() }
+
+// ## Contracts
+
+pub type Contracts {}
+Contracts is tables.Shared { name = "contract" }
+
+pub Contracts is row_ids.Table {
+  Key = Int
+  fn column() -> row_ids.Column { Contracts.whole().ids_in("id") }
+}
+
+// A contract is an offer to every beekeeper.
+pub fn Party.contracts(self) -> sql.Rows<Contracts> {
+  Contracts.rows().read_only().where(match @role {
+    :grower => "grower_id = {@id}"
+    :beekeeper | :inspector => "true"
+  })
+}
+
+pub fn Grower.contracts(self) -> sql.Writable<Contracts, sql.Everyone> {
+  Contracts.rows().restrict_to("grower_id = {@id}")
+}
+
+pub type Bands {}
+Bands is tables.Shared { name = "band" }
+
+pub fn Party.bands(self) -> sql.Rows<Bands> {
+  Bands.rows().read_only().where("contract_id in (select contract.id from {@contracts()})")
+}
+
+pub fn Grower.bands(self) -> sql.Writable<Bands, sql.Everyone> {
+  Bands.rows().restrict_to("contract_id in (select contract.id from {@contracts()})")
+}

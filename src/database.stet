@@ -58,5 +58,31 @@ pub Migrations is db.Schema {
         create index quarantine_by_apiary on quarantine (apiary_id, id)
         """,
     ),
+    db.step(
+      "create_contract_and_band",
+      """
+        create table contract (
+          id bigserial primary key,
+          grower_id bigint not null references account,
+          crop text not null,
+          starts_on date not null,
+          ends_on date not null check (ends_on >= starts_on),
+          hive_count integer not null check (hive_count between 1 and 100000),
+          min_frames integer not null check (min_frames between 0 and 100));
+        create index contract_by_grower on contract (grower_id, id);
+        create table band (
+          contract_id bigint not null references contract on delete cascade,
+          min_frames integer not null check (min_frames between 0 and 100),
+          rate numeric(9, 2) not null check (rate between 0 and 1000000),
+          primary key (contract_id, min_frames))
+        """,
+    ),
+    db_rules.on_update("contract_is_final", "contract", "false"),
+    db_rules.on_update("band_is_final", "band", "false"),
+    db_rules.on_delete(
+      "band_lasts_as_long_as_contract",
+      "band",
+      "not exists (select 1 from contract where id = old.contract_id)",
+    ),
   ]
 }

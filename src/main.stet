@@ -13,6 +13,7 @@ import server/http
 import ./access
 import ./accounts
 import ./apiaries
+import ./contracts
 import ./database
 import ./quarantines
 
@@ -20,6 +21,7 @@ fn add_routes(edit router: http.Router<Text>) {
   accounts.add_routes(edit router)
   apiaries.add_routes(edit router)
   quarantines.add_routes(edit router)
+  contracts.add_routes(edit router)
   router.health("/healthz", () => true)
 }
 

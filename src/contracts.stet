@@ -1,0 +1,81 @@
+// Growers offer contracts. A contract's terms never change.
+import error
+import format
+import json { Json }
+import sql { Row }
+import time { Date }
+import server/db { Page, Tx }
+import server/http { Created }
+import server/row
+import server/row_ids { Id }
+import server/verbs { Verbs }
+import ./access { Bands, Contracts, Grower, Party }
+import ./inputs { Name, Paging }
+import ./pay { Band, Frames }
+
+pub fn add_routes(edit router: http.Router<Text>) {
+  router.query("GET /contracts", list_contracts)
+  router.query("GET /contracts/:id", show_contract)
+  router.change("POST /contracts", offer)
+}
+
+type HiveCount = Int where 1 <= it <= 100_000
+
+pub data Contract {
+  id: Id<Contracts>,
+  grower_id: Int,
+  crop: Text,
+  starts_on: Date,
+  ends_on: Date,
+  hive_count: HiveCount,
+  min_frames: Frames,
+}
+
+pub Contract is Json
+pub Contract is Row
+
+data WithBands is Json { contract: format.Flat<Contract>, bands: List<Band> }
+
+pub fn bands_of(edit tx: Tx, bands: sql.Rows<Bands>, id: Id<Contracts>) -> List<Band> {
+  tx.all<Band>("select min_frames, rate from {bands} where contract_id = {id} order by min_frames")
+}
+
+fn list_contracts(party: Party, edit tx: Tx, paging: Paging) -> Page<Contract> {
+  tx.page<Contract>(party.contracts(), "id", paging.page())
+}
+
+fn show_contract(party: Party, edit tx: Tx, id: Id<Contracts>) -> WithBands {
+  contract = error.found(tx.find<Contract>(party.contracts(), id))
+  WithBands { contract: format.Flat(contract), bands: bands_of(edit tx, party.bands(), id) }
+}
+
+type NewBands = List<Band> where are_valid(it), "needs a band, and a different min_frames for each"
+
+fn are_valid(bands: [Band]) -> Bool {
+  not bands.is_empty() and Set.of(bands.map(band => Int(band.min_frames))).size == bands.size
+}
+
+data NewContract is Json {
+  crop: Name,
+  starts_on: Date,
+  ends_on: Date,
+  hive_count: HiveCount,
+  min_frames: Frames,
+  bands: NewBands,
+} where starts_on <= ends_on, "can't end before it starts"
+
+data BandRow is Row { contract_id: Id<Contracts>, band: Band }
+
+fn offer(grower: Grower, edit tx: Tx, new: NewContract) -> Created<WithBands> {
+  contract = row.required(tx.execute_one<Contract>("""
+    insert into {grower.contracts()} (grower_id, crop, starts_on, ends_on, hive_count, min_frames)
+    values
+      ({grower.id}, {new.crop}, {new.starts_on}, {new.ends_on}, {new.hive_count}, {new.min_frames})
+    returning *
+    """))
+
+  rows = new.bands.map(band => BandRow { contract_id: contract.id, band })
+  _ = tx.insert_all(grower.bands(), rows)
+  bands = new.bands.sorted_by(band => band.min_frames)
+  Created(WithBands { contract: format.Flat(contract), bands })
+}

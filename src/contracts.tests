@@ -1,0 +1,51 @@
+import keys
+import server/scenarios
+import ./scenes { fake_keys, join, new_contract, terms, with_server }
+
+with scenarios
+with Keys, keys.KeyChecks = fake_keys()
+
+test "a contract is shown to beekeepers and inspectors, but not to other growers" {
+  with_server(() => {
+    (gus, gil) = (join("gus", :grower), join("gil", :grower))
+    id = new_contract(gus, hive_count: 40)
+    for viewer in [gus, join("ann", :beekeeper), join("ida", :inspector)] {
+      expect viewer.get("/contracts").int_at("items.0.hive_count") == 40
+
+      shown = viewer.get("/contracts/{id}")
+      expect shown.text_at("ends_on") == "2027-03-03"
+      expect shown.json_at("bands.0") == `{"min_frames":4,"rate":100.50}`
+      expect shown.int_at("bands.size") == 3
+    }
+
+    expect gil.get("/contracts").int_at("items.size") == 0
+    expect gil.get("/contracts/{id}").status() == 404
+  })
+}
+
+test "only a grower offers a contract" {
+  with_server(() => {
+    expect join("ann", :beekeeper).post("/contracts", terms()).status() == 403
+    expect join("ida", :inspector).post("/contracts", terms()).status() == 403
+  })
+}
+
+test "terms that make no sense are refused" {
+  with_server(() => {
+    gus = join("gus", :grower)
+    bad_terms = [
+      terms(hive_count: 0),
+      terms(starts_on: "2027-03-04"),
+      terms(starts_on: "2027-02-30"),
+      terms(starts_on: "0000-01-01"),
+      terms(bands: "[]"),
+      terms(bands: `[{"min_frames":4,"rate":1},{"min_frames":4,"rate":2}]`),
+      terms(bands: `[{"min_frames":-1,"rate":1}]`),
+      terms(bands: `[{"min_frames":4,"rate":-1}]`),
+      terms(bands: `[{"min_frames":4,"rate":1.005}]`),
+    ]
+
+    for body in bad_terms { expect gus.post("/contracts", body).status() == 400 }
+    expect gus.get("/contracts").int_at("items.size") == 0
+  })
+}
