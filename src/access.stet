@@ -8,9 +8,11 @@ import sql { Row }
 import server/auth
 import server/db { Tx }
 import server/http { SignedIn, Staff }
+import server/row
 import server/row_ids { Id }
 import server/tables
 import server/verbs { NoDatabase }
+import ./contracts { Contract }
 
 // ## Callers
 
@@ -59,6 +61,8 @@ pub Beekeeper is verbs.Caller<Text> {
     Beekeeper { id: account_id(by, :beekeeper) }
   }
 }
+
+pub fn Beekeeper.party(self) -> Party { Party { id: @id, role: :beekeeper } }
 
 pub check Grower { pub readonly id: Int }
 
@@ -143,7 +147,7 @@ pub Hives is row_ids.Table {
 pub fn Party.hives(self) -> sql.Rows<Hives> {
   Hives.rows().read_only().where(match @role {
     :beekeeper => "beekeeper_id = {@id}"
-    :grower => "false"
+    :grower => "exists (select 1 from {@placements()} where placement.hive_id = hive.id)"
     :inspector => "true"
   })
 }
@@ -172,6 +176,13 @@ pub fn Party.quarantines(self) -> sql.Rows<Quarantines> {
 
 pub fn Inspector.quarantines(self) -> sql.Writable<Quarantines, sql.Everyone> { Quarantines.rows() }
 
+pub data Quarantined is Row { apiary_id: Int }
+
+// Anyone may learn that an apiary is under quarantine, though not why.
+pub fn quarantined() -> sql.Rows<Quarantined> {
+  "select apiary_id from {Quarantines.rows()} where lifted_at is null"
+}
+
 // ## Contracts
 
 pub type Contracts {}
@@ -194,6 +205,11 @@ pub fn Grower.contracts(self) -> sql.Writable<Contracts, sql.Everyone> {
   Contracts.rows().restrict_to("grower_id = {@id}")
 }
 
+// Whatever adds a placement takes this lock first, before any apiary's.
+pub fn lock_contract(edit tx: Tx, id: Id<Contracts>) -> Contract {
+  error.found(tx.find_for_update<Contract>(Contracts.rows(), id))
+}
+
 pub type Bands {}
 Bands is tables.Shared { name = "band" }
 
@@ -203,4 +219,33 @@ pub fn Party.bands(self) -> sql.Rows<Bands> {
 
 pub fn Grower.bands(self) -> sql.Writable<Bands, sql.Everyone> {
   Bands.rows().restrict_to("contract_id in (select contract.id from {@contracts()})")
+}
+
+// ## Placements
+
+pub type Placements {}
+Placements is tables.Shared { name = "placement" }
+
+pub Placements is row_ids.Table {
+  Key = Int
+  fn column() -> row_ids.Column { Placements.whole().ids_in("id") }
+}
+
+pub fn Party.placements(self) -> sql.Rows<Placements> {
+  Placements.rows().read_only().where(match @role {
+    :beekeeper => "beekeeper_id = {@id}"
+    :grower => "contract_id in (select contract.id from {@contracts()})"
+    :inspector => "true"
+  })
+}
+
+pub fn Beekeeper.placements(self) -> sql.Writable<Placements, sql.Everyone> {
+  Placements.rows().restrict_to("beekeeper_id = {@id}")
+}
+
+// This counts every beekeeper's slots. They're filled in order from 1, and never emptied.
+pub fn filled_slots(edit tx: Tx, id: Id<Contracts>) -> Int {
+  row.required(
+    tx.one<Int>("select coalesce(max(slot), 0) from {Placements.rows()} where contract_id = {id}")
+  )
 }

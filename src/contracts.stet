@@ -34,7 +34,8 @@ pub data Contract {
 pub Contract is Json
 pub Contract is Row
 
-data WithBands is Json { contract: format.Flat<Contract>, bands: List<Band> }
+// In `hives_placed`, a hive and its replacement count as one.
+data Details is Json { contract: format.Flat<Contract>, bands: List<Band>, hives_placed: Int }
 
 pub fn bands_of(edit tx: Tx, bands: sql.Rows<Bands>, id: Id<Contracts>) -> List<Band> {
   tx.all<Band>("select min_frames, rate from {bands} where contract_id = {id} order by min_frames")
@@ -44,9 +45,10 @@ fn list_contracts(party: Party, edit tx: Tx, paging: Paging) -> Page<Contract> {
   tx.page<Contract>(party.contracts(), "id", paging.page())
 }
 
-fn show_contract(party: Party, edit tx: Tx, id: Id<Contracts>) -> WithBands {
+fn show_contract(party: Party, edit tx: Tx, id: Id<Contracts>) -> Details {
   contract = error.found(tx.find<Contract>(party.contracts(), id))
-  WithBands { contract: format.Flat(contract), bands: bands_of(edit tx, party.bands(), id) }
+  bands = bands_of(edit tx, party.bands(), id)
+  Details { contract: format.Flat(contract), bands, hives_placed: access.filled_slots(edit tx, id) }
 }
 
 type NewBands = List<Band> where are_valid(it), "needs a band, and a different min_frames for each"
@@ -66,7 +68,7 @@ data NewContract is Json {
 
 data BandRow is Row { contract_id: Id<Contracts>, band: Band }
 
-fn offer(grower: Grower, edit tx: Tx, new: NewContract) -> Created<WithBands> {
+fn offer(grower: Grower, edit tx: Tx, new: NewContract) -> Created<Details> {
   contract = row.required(tx.execute_one<Contract>("""
     insert into {grower.contracts()} (grower_id, crop, starts_on, ends_on, hive_count, min_frames)
     values
@@ -77,5 +79,5 @@ fn offer(grower: Grower, edit tx: Tx, new: NewContract) -> Created<WithBands> {
   rows = new.bands.map(band => BandRow { contract_id: contract.id, band })
   _ = tx.insert_all(grower.bands(), rows)
   bands = new.bands.sorted_by(band => band.min_frames)
-  Created(WithBands { contract: format.Flat(contract), bands })
+  Created(Details { contract: format.Flat(contract), bands, hives_placed: 0 })
 }

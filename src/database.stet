@@ -84,5 +84,59 @@ pub Migrations is db.Schema {
       "band",
       "not exists (select 1 from contract where id = old.contract_id)",
     ),
+    db.step(
+      "create_placement",
+      """
+        alter table hive add unique (beekeeper_id, id);
+        create table placement (
+          id bigserial primary key,
+          contract_id bigint not null references contract,
+          slot integer not null check (slot >= 1),
+          beekeeper_id bigint not null,
+          hive_id bigint not null,
+          placed_at timestamptz not null,
+          foreign key (beekeeper_id, hive_id) references hive (beekeeper_id, id),
+          constraint hive_serves_once unique (hive_id, contract_id),
+          constraint slot_is_filled_once unique (contract_id, slot));
+        create index placement_by_contract on placement (contract_id, id);
+        create index placement_by_beekeeper on placement (beekeeper_id, contract_id, id)
+        """,
+    ),
+    db_rules.on_update("placement_is_final", "placement", "false"),
+    db_rules.on_delete("placement_is_kept", "placement", "false"),
+    db_rules.on_insert(
+      "placement_fits_contract",
+      "placement",
+      """
+        exists (
+          select 1 from contract
+          where id = new.contract_id and new.slot <= hive_count
+            and (new.placed_at at time zone 'UTC')::date between starts_on and ends_on)
+        """,
+    ),
+    db_rules.on_insert(
+      "placement_respects_quarantine",
+      "placement",
+      """
+        not exists (
+          select 1 from hive join quarantine on quarantine.apiary_id = hive.apiary_id
+          where hive.id = new.hive_id and quarantine.lifted_at is null)
+        """,
+    ),
+    db_rules.on_insert(
+      "hive_is_in_one_field",
+      "placement",
+      """
+        not exists (
+          select 1 from placement other join contract on contract.id = other.contract_id
+          where other.hive_id = new.hive_id and other.id <> new.id
+            and contract.ends_on >= (new.placed_at at time zone 'UTC')::date)
+        """,
+    ),
+    db_rules.on_insert(
+      "bands_come_before_hives",
+      "band",
+      "not exists (select 1 from placement where contract_id = new.contract_id)",
+    ),
   ]
 }

@@ -15,6 +15,7 @@ import ./accounts
 import ./apiaries
 import ./contracts
 import ./database
+import ./placements
 import ./quarantines
 
 fn add_routes(edit router: http.Router<Text>) {
@@ -22,6 +23,7 @@ fn add_routes(edit router: http.Router<Text>) {
   apiaries.add_routes(edit router)
   quarantines.add_routes(edit router)
   contracts.add_routes(edit router)
+  placements.add_routes(edit router)
   router.health("/healthz", () => true)
 }
 

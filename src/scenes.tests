@@ -3,7 +3,7 @@
 import json
 import keys { FakeKeys }
 import server/db { Schema }
-import server/scenarios { Reply, TestClient, as_user }
+import server/scenarios { Reply, TestClient, as_user, day, kill, start, wait }
 import server/test_db
 import ./access { Role }
 import ./database
@@ -72,4 +72,24 @@ pub fn terms(
 
 pub fn new_contract(grower: TestClient, hive_count: Int = 3) -> Int {
   created(grower.post("/contracts", terms(hive_count)))
+}
+
+// A beekeeper with an apiary of four hives.
+pub data Yard { keeper: TestClient, apiary: Int, hives: List<Int> }
+
+pub fn new_yard(name: Str) -> Yard {
+  keeper = join(name, :beekeeper)
+  apiary = new_apiary(keeper, name)
+  Yard { keeper, apiary, hives: List.filled_by(4, i => new_hive(keeper, apiary, "{name} {i}")) }
+}
+
+pub fn Yard.place(self, contract: Int, hive: Int) -> Reply {
+  @keeper.post("/contracts/{contract}/placements", json.object().put("hive_id", hive).finish())
+}
+
+// Time passes quickest while the server is off.
+pub fn pass_days(days: Int) {
+  kill()
+  wait(day * days)
+  start([])
 }

@@ -1,0 +1,128 @@
+// Beekeepers place hives on contracts. A write locks the contract and then the hive's apiary, so
+// what it has read is still true when it commits.
+import error
+import json
+import sql { Row }
+import time { Date }
+import server/db { Page, Tx }
+import server/http { Created }
+import server/row
+import server/row_ids { Id }
+import server/verbs { Verbs }
+import ./access { Apiaries, Beekeeper, Contracts, Hives, Party, Placements }
+import ./contracts { Contract }
+import ./inputs { Paging }
+import ./rules { Offered }
+
+pub fn add_routes(edit router: http.Router<Text>) {
+  router.query("GET /contracts/:id/placements", list_placements)
+  router.change("POST /contracts/:id/placements", place)
+}
+
+data Placement is Row {
+  id: Id<Placements>,
+  contract_id: Id<Contracts>,
+  slot: Int,
+  beekeeper_id: Int,
+  hive_id: Id<Hives>,
+  hive_tag: Text,
+  apiary_id: Id<Apiaries>,
+  apiary_is_quarantined: Bool,
+  placed_at: Moment,
+}
+
+Placement is json.Json { writes_null = true }
+
+fn seen_by(party: Party) -> sql.Rows<Placement> {
+  """
+    select placement.id, placement.contract_id, placement.slot, placement.beekeeper_id,
+      placement.hive_id, hive.tag as hive_tag, hive.apiary_id, placement.placed_at,
+      exists (
+        select 1 from {access.quarantined()} closed where closed.apiary_id = hive.apiary_id
+      ) as apiary_is_quarantined
+    from {party.placements()} join {party.hives()} on hive.id = placement.hive_id
+    """
+}
+
+fn list_placements(
+  party: Party,
+  edit tx: Tx,
+  id: Id<Contracts>,
+  paging: Paging,
+) -> Page<Placement> {
+  contract = error.found(tx.find<Contract>(party.contracts(), id))
+  tx.page<Placement>(seen_by(party).where("contract_id = {contract.id}"), "id", paging.page())
+}
+
+data NewPlacement is json.Json { hive_id: Id<Hives> }
+
+fn place(
+  keeper: Beekeeper,
+  edit tx: Tx,
+  id: Id<Contracts>,
+  new: NewPlacement,
+) -> Created<Placement> {
+  contract = access.lock_contract(edit tx, id)
+  hive = lock_hive(edit tx, keeper, new.hive_id, contract.id)
+  filled_slots = access.filled_slots(edit tx, contract.id)
+  now = Clock.now()
+  if rules.placement_refusal(contract, filled_slots, hive.offered, time.date(now))
+      is some(refusal) {
+    fail refusal.to_error()
+  }
+
+  Created(record(edit tx, keeper, contract, filled_slots + 1, hive, now))
+}
+
+data Home is Row { id: Id<Hives>, apiary_id: Id<Apiaries> }
+data LockedHive { id: Id<Hives>, offered: Offered }
+
+// Fails with 404 unless the hive is the beekeeper's.
+fn lock_hive(
+  edit tx: Tx,
+  keeper: Beekeeper,
+  id: Id<Hives>,
+  contract_id: Id<Contracts>,
+) -> LockedHive {
+  apiary_id = error.found(tx.find<Home>(keeper.hives(), id)).apiary_id
+  access.lock_apiary(edit tx, apiary_id)
+
+  party = keeper.party()
+  offered = row.required(tx.one<Offered>("""
+    select
+      exists (
+        select 1 from {access.quarantined()} closed where closed.apiary_id = {apiary_id}
+      ) as is_quarantined,
+      exists (
+        select 1 from {party.placements()}
+        where placement.hive_id = {id} and placement.contract_id = {contract_id}
+      ) as was_on_contract,
+      (
+        select max(contract.ends_on)
+        from {party.placements()} join {party.contracts()} on contract.id = placement.contract_id
+        where placement.hive_id = {id}
+      ) as rented_until
+    """))
+
+  LockedHive { id, offered }
+}
+
+// Every placement is saved here.
+fn record(
+  edit tx: Tx,
+  keeper: Beekeeper,
+  contract: Contract,
+  slot: Int,
+  hive: LockedHive,
+  now: Moment,
+) -> Placement {
+  proved require rules.is_running(contract, time.date(now))
+  proved require rules.is_available(hive.offered, time.date(now))
+
+  id = row.required(tx.execute_one<Int>("""
+    insert into {keeper.placements()} (contract_id, slot, beekeeper_id, hive_id, placed_at)
+    values ({contract.id}, {slot}, {keeper.id}, {hive.id}, {now}) returning id
+    """))
+
+  row.required(tx.find<Placement>(seen_by(keeper.party()), id))
+}
