@@ -23,3 +23,4 @@
 - A band is a minimum average and a rate for each hive. The highest band that the exact average reaches applies, and below the lowest nothing is owed. Bands may be sent in any order, and their rates needn't rise.
 - A placement is a delivery, and not a booking, so it's only accepted from a contract's first day through its last, in UTC. Otherwise a hive could be booked ahead of a quarantine and delivered during it.
 - A hive is on its contract through the last day, and is free the day after. It's never placed twice on one contract.
+- Strength is a whole number of frames, and a hive's is that of its latest inspection. Inspections end with the contract, so its amounts are then final.

@@ -82,6 +82,8 @@ pub Inspector is verbs.Caller<Text> {
   }
 }
 
+pub fn Inspector.party(self) -> Party { Party { id: @id, role: :inspector } }
+
 // Fails with 403 unless the caller has exactly this role.
 fn account_id(caller: SignedIn<Text>, role: Role) -> Int {
   claim succeeds == (caller.role == Int(role))
@@ -205,7 +207,7 @@ pub fn Grower.contracts(self) -> sql.Writable<Contracts, sql.Everyone> {
   Contracts.rows().restrict_to("grower_id = {@id}")
 }
 
-// Whatever adds a placement takes this lock first, before any apiary's.
+// Whatever adds a placement or an inspection takes this lock first, before any apiary's.
 pub fn lock_contract(edit tx: Tx, id: Id<Contracts>) -> Contract {
   error.found(tx.find_for_update<Contract>(Contracts.rows(), id))
 }
@@ -248,4 +250,19 @@ pub fn filled_slots(edit tx: Tx, id: Id<Contracts>) -> Int {
   row.required(
     tx.one<Int>("select coalesce(max(slot), 0) from {Placements.rows()} where contract_id = {id}")
   )
+}
+
+// ## Inspections
+
+pub type Inspections {}
+Inspections is tables.Shared { name = "inspection" }
+
+pub fn Party.inspections(self) -> sql.Rows<Inspections> {
+  Inspections.rows()
+    .read_only()
+    .where("exists (select 1 from {@placements()} where placement.id = inspection.placement_id)")
+}
+
+pub fn Inspector.inspections(self) -> sql.Writable<Inspections, sql.Everyone> {
+  Inspections.rows().restrict_to("inspector_id = {@id}")
 }

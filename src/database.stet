@@ -138,5 +138,19 @@ pub Migrations is db.Schema {
       "band",
       "not exists (select 1 from placement where contract_id = new.contract_id)",
     ),
+    db.step(
+      "create_inspection",
+      """
+        create table inspection (
+          id bigserial primary key,
+          placement_id bigint not null references placement,
+          inspector_id bigint not null references account,
+          frames integer not null check (frames between 0 and 100),
+          inspected_at timestamptz not null);
+        create index inspection_by_placement on inspection (placement_id, id)
+        """,
+    ),
+    db_rules.on_update("inspection_is_final", "inspection", "false"),
+    db_rules.on_delete("inspection_is_kept", "inspection", "false"),
   ]
 }

@@ -15,6 +15,7 @@ import ./accounts
 import ./apiaries
 import ./contracts
 import ./database
+import ./inspections
 import ./placements
 import ./quarantines
 
@@ -24,6 +25,7 @@ fn add_routes(edit router: http.Router<Text>) {
   quarantines.add_routes(edit router)
   contracts.add_routes(edit router)
   placements.add_routes(edit router)
+  inspections.add_routes(edit router)
   router.health("/healthz", () => true)
 }
 

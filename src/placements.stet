@@ -12,6 +12,7 @@ import server/verbs { Verbs }
 import ./access { Apiaries, Beekeeper, Contracts, Hives, Party, Placements }
 import ./contracts { Contract }
 import ./inputs { Paging }
+import ./pay { Frames }
 import ./rules { Offered }
 
 pub fn add_routes(edit router: http.Router<Text>) {
@@ -19,7 +20,7 @@ pub fn add_routes(edit router: http.Router<Text>) {
   router.change("POST /contracts/:id/placements", place)
 }
 
-data Placement is Row {
+pub data Placement is Row {
   id: Id<Placements>,
   contract_id: Id<Contracts>,
   slot: Int,
@@ -29,6 +30,7 @@ data Placement is Row {
   apiary_id: Id<Apiaries>,
   apiary_is_quarantined: Bool,
   placed_at: Moment,
+  latest_frames: Frames?,
 }
 
 Placement is json.Json { writes_null = true }
@@ -39,9 +41,25 @@ fn seen_by(party: Party) -> sql.Rows<Placement> {
       placement.hive_id, hive.tag as hive_tag, hive.apiary_id, placement.placed_at,
       exists (
         select 1 from {access.quarantined()} closed where closed.apiary_id = hive.apiary_id
-      ) as apiary_is_quarantined
+      ) as apiary_is_quarantined,
+      (
+        select inspection.frames from {party.inspections()}
+        where inspection.placement_id = placement.id order by inspection.id desc limit 1
+      ) as latest_frames
     from {party.placements()} join {party.hives()} on hive.id = placement.hive_id
     """
+}
+
+pub fn find(edit tx: Tx, party: Party, id: Id<Placements>) -> Placement {
+  error.found(tx.find<Placement>(seen_by(party), id))
+}
+
+// Locks a placement's contract. The placement is read again, since it may have been inspected
+// during the wait.
+pub fn lock(edit tx: Tx, party: Party, id: Id<Placements>) -> (Contract, Placement) {
+  contract_id = find(edit tx, party, id).contract_id
+  contract = access.lock_contract(edit tx, contract_id)
+  (contract, find(edit tx, party, id))
 }
 
 fn list_placements(

@@ -1,4 +1,5 @@
-// When a hive may be placed. These decide from facts that a route has read under its locks.
+// When a hive may be placed or inspected. These decide from facts that a route has read under its
+// locks.
 import error
 import sql { Row }
 import time { Date }
@@ -58,4 +59,10 @@ pub fn placement_refusal(
   if hive_refusal(hive, today) is some(refusal) { return refusal }
   if filled_slots >= contract.hive_count { return :contract_full }
   none
+}
+
+pub fn inspection_refusal(contract: Contract, today: Date) -> Refusal? {
+  claim (result is none) == is_running(contract, today)
+
+  date_refusal(contract, today)
 }

@@ -93,3 +93,8 @@ pub fn pass_days(days: Int) {
   wait(day * days)
   start([])
 }
+
+pub fn sample(inspector: TestClient, placement: Int, frames: Int) -> Reply {
+  body = json.object().put("frames", frames).finish()
+  inspector.post("/placements/{placement}/inspections", body)
+}

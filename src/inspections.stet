@@ -1,0 +1,57 @@
+// Inspectors sample placed hives. A mistake is corrected by inspecting the hive again.
+import json { Json }
+import sql
+import time
+import server/db { Page, Tx }
+import server/http { Created }
+import server/row
+import server/row_ids { Id }
+import server/verbs { Verbs }
+import ./access { Inspector, Party, Placements }
+import ./inputs { Paging }
+import ./pay { Frames, Inspection }
+import ./placements
+import ./rules
+
+pub fn add_routes(edit router: http.Router<Text>) {
+  router.query("GET /placements/:id/inspections", list_inspections)
+  router.change("POST /placements/:id/inspections", inspect)
+}
+
+fn seen_by(party: Party) -> sql.Rows<Inspection> {
+  """
+    select inspection.*, placement.hive_id
+    from {party.inspections()} join {party.placements()} on placement.id = inspection.placement_id
+    """
+}
+
+fn list_inspections(
+  party: Party,
+  edit tx: Tx,
+  id: Id<Placements>,
+  paging: Paging,
+) -> Page<Inspection> {
+  placement = placements.find(edit tx, party, id)
+  tx.page<Inspection>(seen_by(party).where("placement_id = {placement.id}"), "id", paging.page())
+}
+
+data NewInspection is Json { frames: Frames }
+
+fn inspect(
+  inspector: Inspector,
+  edit tx: Tx,
+  id: Id<Placements>,
+  new: NewInspection,
+) -> Created<Inspection> {
+  // Under the contract's lock, a hive's inspections get their ids in the order that they're saved.
+  (contract, placement) = placements.lock(edit tx, inspector.party(), id)
+  now = Clock.now()
+  if rules.inspection_refusal(contract, time.date(now)) is some(refusal) { fail refusal.to_error() }
+
+  added = row.required(tx.execute_one<Int>("""
+    insert into {inspector.inspections()} (placement_id, inspector_id, frames, inspected_at)
+    values ({placement.id}, {inspector.id}, {new.frames}, {now}) returning id
+    """))
+
+  Created(row.required(tx.find<Inspection>(seen_by(inspector.party()), added)))
+}
