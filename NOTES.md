@@ -24,3 +24,4 @@
 - A placement is a delivery, and not a booking, so it's only accepted from a contract's first day through its last, in UTC. Otherwise a hive could be booked ahead of a quarantine and delivered during it.
 - A hive is on its contract through the last day, and is free the day after. It's never placed twice on one contract.
 - Strength is a whole number of frames, and a hive's is that of its latest inspection. Inspections end with the contract, so its amounts are then final.
+- Only a hive's own beekeeper replaces it, while the contract runs. The weak hive then leaves the field: it can't be inspected there, and may go to another contract. Being a replacement only binds a hive on that one contract.

@@ -84,6 +84,9 @@ pub Migrations is db.Schema {
       "band",
       "not exists (select 1 from contract where id = old.contract_id)",
     ),
+
+    // A replacement takes the slot of the placement that it replaces, and a slot has room for one
+    // original and one replacement. So there's no second replacement, of either hive.
     db.step(
       "create_placement",
       """
@@ -95,11 +98,18 @@ pub Migrations is db.Schema {
           beekeeper_id bigint not null,
           hive_id bigint not null,
           placed_at timestamptz not null,
+          replaces_id bigint check (replaces_id < id),
           foreign key (beekeeper_id, hive_id) references hive (beekeeper_id, id),
           constraint hive_serves_once unique (hive_id, contract_id),
-          constraint slot_is_filled_once unique (contract_id, slot));
+          constraint placement_in_slot unique (id, contract_id, slot, beekeeper_id),
+          constraint replacement_keeps_slot
+            foreign key (replaces_id, contract_id, slot, beekeeper_id)
+            references placement (id, contract_id, slot, beekeeper_id));
+        create unique index one_replacement_in_slot
+          on placement (contract_id, slot, (replaces_id is null));
         create index placement_by_contract on placement (contract_id, id);
-        create index placement_by_beekeeper on placement (beekeeper_id, contract_id, id)
+        create index placement_by_beekeeper on placement (beekeeper_id, contract_id, id);
+        create index placement_by_replaced on placement (replaces_id)
         """,
     ),
     db_rules.on_update("placement_is_final", "placement", "false"),
@@ -130,7 +140,8 @@ pub Migrations is db.Schema {
         not exists (
           select 1 from placement other join contract on contract.id = other.contract_id
           where other.hive_id = new.hive_id and other.id <> new.id
-            and contract.ends_on >= (new.placed_at at time zone 'UTC')::date)
+            and contract.ends_on >= (new.placed_at at time zone 'UTC')::date
+            and not exists (select 1 from placement later where later.replaces_id = other.id))
         """,
     ),
     db_rules.on_insert(
@@ -152,5 +163,15 @@ pub Migrations is db.Schema {
     ),
     db_rules.on_update("inspection_is_final", "inspection", "false"),
     db_rules.on_delete("inspection_is_kept", "inspection", "false"),
+    db_rules.on_insert(
+      "only_weak_hive_is_replaced",
+      "placement",
+      """
+        new.replaces_id is null
+          or (select frames from inspection where placement_id = new.replaces_id
+              order by id desc limit 1)
+            < (select min_frames from contract where id = new.contract_id)
+        """,
+    ),
   ]
 }

@@ -46,7 +46,9 @@ fn inspect(
   // Under the contract's lock, a hive's inspections get their ids in the order that they're saved.
   (contract, placement) = placements.lock(edit tx, inspector.party(), id)
   now = Clock.now()
-  if rules.inspection_refusal(contract, time.date(now)) is some(refusal) { fail refusal.to_error() }
+  if rules.inspection_refusal(contract, placement, time.date(now)) is some(refusal) {
+    fail refusal.to_error()
+  }
 
   added = row.required(tx.execute_one<Int>("""
     insert into {inspector.inspections()} (placement_id, inspector_id, frames, inspected_at)

@@ -1,5 +1,5 @@
-// Beekeepers place hives on contracts. A write locks the contract and then the hive's apiary, so
-// what it has read is still true when it commits.
+// Beekeepers place hives on contracts, and replace weak ones. A write locks the contract and then
+// the hive's apiary, so what it has read is still true when it commits.
 import error
 import json
 import sql { Row }
@@ -18,6 +18,7 @@ import ./rules { Offered }
 pub fn add_routes(edit router: http.Router<Text>) {
   router.query("GET /contracts/:id/placements", list_placements)
   router.change("POST /contracts/:id/placements", place)
+  router.change("POST /placements/:id/replacement", replace_hive)
 }
 
 pub data Placement is Row {
@@ -31,6 +32,8 @@ pub data Placement is Row {
   apiary_is_quarantined: Bool,
   placed_at: Moment,
   latest_frames: Frames?,
+  replaces_id: Id<Placements>?,
+  replaced_by_id: Id<Placements>?,
 }
 
 Placement is json.Json { writes_null = true }
@@ -39,13 +42,17 @@ fn seen_by(party: Party) -> sql.Rows<Placement> {
   """
     select placement.id, placement.contract_id, placement.slot, placement.beekeeper_id,
       placement.hive_id, hive.tag as hive_tag, hive.apiary_id, placement.placed_at,
+      placement.replaces_id,
       exists (
         select 1 from {access.quarantined()} closed where closed.apiary_id = hive.apiary_id
       ) as apiary_is_quarantined,
       (
         select inspection.frames from {party.inspections()}
         where inspection.placement_id = placement.id order by inspection.id desc limit 1
-      ) as latest_frames
+      ) as latest_frames,
+      (
+        select later.id from {party.placements()} later where later.replaces_id = placement.id
+      ) as replaced_by_id
     from {party.placements()} join {party.hives()} on hive.id = placement.hive_id
     """
 }
@@ -54,8 +61,8 @@ pub fn find(edit tx: Tx, party: Party, id: Id<Placements>) -> Placement {
   error.found(tx.find<Placement>(seen_by(party), id))
 }
 
-// Locks a placement's contract. The placement is read again, since it may have been inspected
-// during the wait.
+// Locks a placement's contract. The placement is read again, since it may have been inspected or
+// replaced during the wait.
 pub fn lock(edit tx: Tx, party: Party, id: Id<Placements>) -> (Contract, Placement) {
   contract_id = find(edit tx, party, id).contract_id
   contract = access.lock_contract(edit tx, contract_id)
@@ -89,7 +96,23 @@ fn place(
     fail refusal.to_error()
   }
 
-  Created(record(edit tx, keeper, contract, filled_slots + 1, hive, now))
+  Created(record(edit tx, keeper, contract, :next_slot(filled_slots + 1), hive, now))
+}
+
+fn replace_hive(
+  keeper: Beekeeper,
+  edit tx: Tx,
+  id: Id<Placements>,
+  new: NewPlacement,
+) -> Created<Placement> {
+  (contract, weak) = lock(edit tx, keeper.party(), id)
+  hive = lock_hive(edit tx, keeper, new.hive_id, contract.id)
+  now = Clock.now()
+  if rules.replacement_refusal(contract, weak, hive.offered, time.date(now)) is some(refusal) {
+    fail refusal.to_error()
+  }
+
+  Created(record(edit tx, keeper, contract, :in_place_of(weak), hive, now))
 }
 
 data Home is Row { id: Id<Hives>, apiary_id: Id<Apiaries> }
@@ -118,28 +141,39 @@ fn lock_hive(
       (
         select max(contract.ends_on)
         from {party.placements()} join {party.contracts()} on contract.id = placement.contract_id
-        where placement.hive_id = {id}
+        where placement.hive_id = {id} and not exists (
+          select 1 from {party.placements()} later where later.replaces_id = placement.id)
       ) as rented_until
     """))
 
   LockedHive { id, offered }
 }
 
-// Every placement is saved here.
+type Position = next_slot(Int) | in_place_of(Placement)
+
+// Every placement is saved here, replacements included.
 fn record(
   edit tx: Tx,
   keeper: Beekeeper,
   contract: Contract,
-  slot: Int,
+  position: Position,
   hive: LockedHive,
   now: Moment,
 ) -> Placement {
   proved require rules.is_running(contract, time.date(now))
   proved require rules.is_available(hive.offered, time.date(now))
+  proved require if position is :next_slot(next) { next <= contract.hive_count }
+  proved require if position is :in_place_of(weak) { rules.is_replaceable(contract, weak) }
+
+  (slot, replaces_id): (Int, Id<Placements>?) = match position {
+    :next_slot(next) => (next, none)
+    :in_place_of(weak) => (weak.slot, weak.id)
+  }
 
   id = row.required(tx.execute_one<Int>("""
-    insert into {keeper.placements()} (contract_id, slot, beekeeper_id, hive_id, placed_at)
-    values ({contract.id}, {slot}, {keeper.id}, {hive.id}, {now}) returning id
+    insert into {keeper.placements()}
+      (contract_id, slot, beekeeper_id, hive_id, placed_at, replaces_id)
+    values ({contract.id}, {slot}, {keeper.id}, {hive.id}, {now}, {replaces_id}) returning id
     """))
 
   row.required(tx.find<Placement>(seen_by(keeper.party()), id))

@@ -1,9 +1,10 @@
-// When a hive may be placed or inspected. These decide from facts that a route has read under its
-// locks.
+// When a hive may be placed, inspected or replaced. These decide from facts that a route has read
+// under its locks.
 import error
 import sql { Row }
 import time { Date }
 import ./contracts { Contract }
+import ./placements { Placement }
 
 // A case's name is the code that the client gets with its 409.
 pub table Refusal    | message: error.Sentence {
@@ -13,12 +14,16 @@ pub table Refusal    | message: error.Sentence {
   apiary_quarantined | "That hive's apiary is under quarantine."
   hive_already_used  | "That hive has already been placed on this contract."
   hive_in_use        | "That hive is on another contract."
+  already_replaced   | "That hive has been replaced."
+  is_replacement     | "A replacement can never be replaced."
+  not_inspected      | "That hive hasn't been inspected."
+  not_below_minimum  | "That hive met the contract's minimum at its latest inspection."
 }
 
 pub fn Refusal.to_error(self) -> error.Error { error.conflict(@message, code: "{self}") }
 
 // What's known of a hive that a beekeeper offers to a contract. `rented_until` is the last day of
-// the latest contract that it was placed on.
+// the latest contract that it was placed on, apart from those where it has been replaced.
 pub data Offered is Row { is_quarantined: Bool, was_on_contract: Bool, rented_until: Date? }
 
 pub spec fn is_running(contract: Contract, today: Date) -> Bool {
@@ -61,8 +66,37 @@ pub fn placement_refusal(
   none
 }
 
-pub fn inspection_refusal(contract: Contract, today: Date) -> Refusal? {
-  claim (result is none) == is_running(contract, today)
+pub fn inspection_refusal(contract: Contract, placed: Placement, today: Date) -> Refusal? {
+  claim (result is none) == (is_running(contract, today) and placed.replaced_by_id is none)
 
-  date_refusal(contract, today)
+  if date_refusal(contract, today) is some(refusal) { return refusal }
+  if placed.replaced_by_id is not none { return :already_replaced }
+  none
+}
+
+pub spec fn is_replaceable(contract: Contract, placed: Placement) -> Bool {
+  placed.replaces_id is none
+    and placed.replaced_by_id is none
+    and placed.latest_frames is some(frames)
+    and frames < contract.min_frames
+}
+
+// A full contract may have a replacement, since that fills no new slot.
+pub fn replacement_refusal(
+  contract: Contract,
+  placed: Placement,
+  hive: Offered,
+  today: Date,
+) -> Refusal? {
+  claim (result is none)
+    == (is_running(contract, today)
+      and is_available(hive, today)
+      and is_replaceable(contract, placed))
+
+  if date_refusal(contract, today) is some(refusal) { return refusal }
+  if placed.replaces_id is not none { return :is_replacement }
+  if placed.replaced_by_id is not none { return :already_replaced }
+  frames = placed.latest_frames else return :not_inspected
+  if frames >= contract.min_frames { return :not_below_minimum }
+  hive_refusal(hive, today)
 }

@@ -87,6 +87,10 @@ pub fn Yard.place(self, contract: Int, hive: Int) -> Reply {
   @keeper.post("/contracts/{contract}/placements", json.object().put("hive_id", hive).finish())
 }
 
+pub fn Yard.replace(self, placement: Int, hive: Int) -> Reply {
+  @keeper.post("/placements/{placement}/replacement", json.object().put("hive_id", hive).finish())
+}
+
 // Time passes quickest while the server is off.
 pub fn pass_days(days: Int) {
   kill()
