@@ -73,6 +73,8 @@ pub Grower is verbs.Caller<Text> {
   }
 }
 
+pub fn Grower.party(self) -> Party { Party { id: @id, role: :grower } }
+
 pub check Inspector { pub readonly id: Int }
 
 pub Inspector is verbs.Caller<Text> {
@@ -103,6 +105,16 @@ Accounts is tables.Shared {
 
 pub fn accounts_for_admin(admin: Staff<Text>) -> sql.Writable<Accounts, sql.Everyone> {
   Accounts.whole().for_staff(admin)
+}
+
+pub data Supplier is Row { id: Int, name: Text }
+
+// Whoever may see a placement may see its beekeeper's name.
+pub fn suppliers_of(placed: sql.Rows<Placements>) -> sql.Rows<Supplier> {
+  """
+    select account.id, account.name from {Accounts.rows()}
+    where account.id in (select placement.beekeeper_id from {placed})
+    """
 }
 
 // ## Apiaries and hives

@@ -16,6 +16,7 @@ import ./apiaries
 import ./contracts
 import ./database
 import ./inspections
+import ./owed
 import ./placements
 import ./quarantines
 
@@ -26,6 +27,7 @@ fn add_routes(edit router: http.Router<Text>) {
   contracts.add_routes(edit router)
   placements.add_routes(edit router)
   inspections.add_routes(edit router)
+  owed.add_routes(edit router)
   router.health("/healthz", () => true)
 }
 

@@ -1,0 +1,127 @@
+// What a grower owes each beekeeper. It's worked out from one snapshot of the rows whenever it's
+// asked for, so there's no stored total that could disagree with its inspections.
+import json
+import sql { Row }
+import time
+import server/db { Page, Tx }
+import server/http
+import server/row_ids { Id }
+import server/verbs { Verbs }
+import ./access { Contracts, Grower, Party, Placements, Supplier }
+import ./contracts { Contract }
+import ./inputs { Paging }
+import ./pay { Average, Band, Earnings, Inspection, Money, Slot }
+
+pub fn add_routes(edit router: http.Router<Text>) { router.query("GET /owed", list_owed) }
+
+type Status = in_band | below_bands | unsampled
+
+// What one beekeeper has earned on one contract.
+data Share {
+  contract_id: Id<Contracts>,
+  crop: Text,
+  has_ended: Bool,
+  status: Status,
+  hives: Int,
+  average_frames: Average?,
+  band: Band?,
+  amount: Money,
+  inspections: List<Inspection>,
+}
+
+Share is json.Json { writes_null = true }
+
+data Owed is json.Json { beekeeper_id: Int, name: Text, amount: Money, contracts: List<Share> }
+
+data Filter is http.Query { contract_id: Id<Contracts>? = none }
+
+// A page is of beekeepers, so that each one's amount is whole.
+fn list_owed(grower: Grower, edit tx: Tx, filter: Filter, paging: Paging) -> Page<Owed> {
+  party = grower.party()
+  var placed = party.placements()
+  if filter.contract_id is some(id) { placed = placed.where("contract_id = {id}") }
+
+  suppliers = tx.page<Supplier>(access.suppliers_of(placed), "id", paging.page())
+  var items = List<Owed>()
+  for supplier in suppliers.items {
+    theirs = placed.where("beekeeper_id = {supplier.id}")
+    items.push(total(supplier, load_shares(edit tx, party, theirs)))
+  }
+
+  Page { items, next: suppliers.next }
+}
+
+fn total(supplier: Supplier, take shares: List<Share>) -> Owed {
+  claim result.amount == result.contracts.sum(share => share.amount)
+  claim result.contracts == old shares
+
+  amount = shares.sum(share => share.amount)
+  Owed { beekeeper_id: supplier.id, name: supplier.name, amount, contracts: shares }
+}
+
+// `placed` has one beekeeper's placements.
+fn load_shares(edit tx: Tx, party: Party, placed: sql.Rows<Placements>) -> List<Share> {
+  today = time.date(Clock.now())
+  served = tx.all<Contract>("""
+    select * from {party.contracts()}
+    where contract.id in (select placement.contract_id from {placed}) order by contract.id
+    """)
+
+  var shares = List<Share>()
+  for contract in served {
+    bands = contracts.bands_of(edit tx, party.bands(), contract.id)
+    slots = load_slots(edit tx, party, placed.where("contract_id = {contract.id}"))
+    shares.push(share_of(contract, pay.earnings(bands, slots), today))
+  }
+
+  shares
+}
+
+fn share_of(contract: Contract, take earned: Earnings, today: time.Date) -> Share {
+  claim result.amount == old earned.amount and result.band == old earned.band
+  claim result.hives == old earned.hives and result.inspections == old earned.sample
+
+  Share {
+    contract_id: contract.id,
+    crop: contract.crop,
+    has_ended: today > contract.ends_on,
+    status: status_of(earned),
+    hives: earned.hives,
+    average_frames: earned.average_frames(),
+    band: earned.band,
+    amount: earned.amount,
+    inspections: earned.sample,
+  }
+}
+
+fn status_of(earned: Earnings) -> Status {
+  if earned.sample.is_empty() { return :unsampled }
+  if earned.band is none { :below_bands } else { :in_band }
+}
+
+data Latest is Row { slot: Int, is_replacement: Bool, inspection: Inspection }
+
+// `placed` has one beekeeper's placements on one contract.
+fn load_slots(edit tx: Tx, party: Party, placed: sql.Rows<Placements>) -> List<Slot> {
+  numbers = tx.all<Int>("select slot from {placed} where replaces_id is null order by slot")
+  found = tx.all<Latest>("""
+    select placement.slot, placement.replaces_id is not null as is_replacement, placement.hive_id,
+      latest.*
+    from {placed} cross join lateral (
+      select * from {party.inspections()}
+      where inspection.placement_id = placement.id order by inspection.id desc limit 1
+    ) latest
+    """)
+
+  var slots = Map.of(numbers, number => (number, Slot {}))
+  for latest in found {
+    edit slot = slots.get(latest.slot) else panic("every slot has an original")
+    if latest.is_replacement {
+      slot.replacement = latest.inspection
+    } else {
+      slot.original = latest.inspection
+    }
+  }
+
+  slots.values()
+}
