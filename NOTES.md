@@ -25,3 +25,4 @@
 - A hive is on its contract through the last day, and is free the day after. It's never placed twice on one contract.
 - Strength is a whole number of frames, and a hive's is that of its latest inspection. Inspections end with the contract, so its amounts are then final.
 - Only a hive's own beekeeper replaces it, while the contract runs. The weak hive then leaves the field: it can't be inspected there, and may go to another contract. Being a replacement only binds a hive on that one contract.
+- A grower can withdraw a contract until its first hive is placed, which is how a mistake in its terms is put right.

@@ -1,4 +1,5 @@
-// Growers offer contracts. A contract's terms never change.
+// Growers offer contracts. A contract's terms never change, but an offer that no beekeeper has
+// taken up can be withdrawn.
 import error
 import format
 import json { Json }
@@ -17,6 +18,7 @@ pub fn add_routes(edit router: http.Router<Text>) {
   router.query("GET /contracts", list_contracts)
   router.query("GET /contracts/:id", show_contract)
   router.change("POST /contracts", offer)
+  router.change("DELETE /contracts/:id", withdraw)
 }
 
 type HiveCount = Int where 1 <= it <= 100_000
@@ -80,4 +82,14 @@ fn offer(grower: Grower, edit tx: Tx, new: NewContract) -> Created<Details> {
   _ = tx.insert_all(grower.bands(), rows)
   bands = new.bands.sorted_by(band => band.min_frames)
   Created(Details { contract: format.Flat(contract), bands, hives_placed: 0 })
+}
+
+fn withdraw(grower: Grower, edit tx: Tx, id: Id<Contracts>) {
+  // This is the lock that a placement takes, so no hive can arrive in between.
+  contract = error.found(tx.find_for_update<Contract>(grower.contracts(), id))
+  if access.filled_slots(edit tx, id) > 0 {
+    fail error.conflict("That contract has hives on it.", code: "has_placements")
+  }
+
+  tx.delete(grower.contracts(), contract)
 }

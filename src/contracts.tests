@@ -1,6 +1,7 @@
 import keys
+import tasks
 import server/scenarios
-import ./scenes { fake_keys, join, new_contract, terms, with_server }
+import ./scenes { created, fake_keys, join, new_contract, new_yard, refusal, terms, with_server }
 
 with scenarios
 with Keys, keys.KeyChecks = fake_keys()
@@ -47,5 +48,31 @@ test "terms that make no sense are refused" {
 
     for body in bad_terms { expect gus.post("/contracts", body).status() == 400 }
     expect gus.get("/contracts").int_at("items.size") == 0
+  })
+}
+
+test "a grower can withdraw their contract until a hive is placed on it" {
+  with_server(() => {
+    (ann, gus) = (new_yard("ann"), join("gus", :grower))
+    (mistake, taken) = (new_contract(gus), new_contract(gus))
+    expect join("gil", :grower).delete("/contracts/{mistake}").status() == 404
+    expect gus.delete("/contracts/{mistake}").status() == 204
+    expect ann.place(mistake, ann.hives[0]).status() == 404
+
+    _ = created(ann.place(taken, ann.hives[0]))
+    expect refusal(gus.delete("/contracts/{taken}")) == "has_placements"
+  })
+}
+
+test "of a withdrawal and a placement that are sent at once, one is taken" {
+  with_server(() => {
+    (ann, gus) = (new_yard("ann"), join("gus", :grower))
+    id = new_contract(gus)
+    statuses = tasks.map_index(2, i => {
+      reply = if i == 0 { ann.place(id, ann.hives[0]) } else { gus.delete("/contracts/{id}") }
+      reply.status()
+    })
+
+    expect statuses == [201, 409] or statuses == [404, 204]
   })
 }
