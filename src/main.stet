@@ -20,6 +20,12 @@ import ./owed
 import ./placements
 import ./quarantines
 
+// A placement is judged on the contract and the hive as they were read under their locks, in the
+// transaction that saves it.
+claim before placements.record(_, _, contract, _, hive, _) inside db.change {
+  access.lock_contract returned contract and placements.lock_hive returned hive
+}
+
 fn add_routes(edit router: http.Router<Text>) {
   accounts.add_routes(edit router)
   apiaries.add_routes(edit router)

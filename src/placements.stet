@@ -125,6 +125,8 @@ fn lock_hive(
   id: Id<Hives>,
   contract_id: Id<Contracts>,
 ) -> LockedHive {
+  claim if succeeds { access.lock_apiary returned _ }
+
   apiary_id = error.found(tx.find<Home>(keeper.hives(), id)).apiary_id
   access.lock_apiary(edit tx, apiary_id)
 
