@@ -1,0 +1,81 @@
+// No route should be able to break these rules, so they're tried with statements of the test's own.
+import keys
+import sql
+import server/scenarios
+import server/test_db
+import ./scenes {
+  created, fake_keys, join, new_contract, new_quarantine, new_yard, sample, with_server,
+}
+
+with scenarios
+with Keys, keys.KeyChecks = fake_keys()
+
+// Sends a statement that has to be refused, and checks that it's by this rule.
+fn expect_refused(rule: Str, statement: sql.Statement) {
+  with db.Pool = db.new_pool(), db.Db = test_db.of_scene() {
+    db.transaction(tx => tx.execute(statement)) catch e {
+      expect "{e.detail()}".contains(rule)
+      return
+    }
+  }
+
+  panic("the database broke {rule}")
+}
+
+fn placement(contract: Int, slot: Int, hive: Int, replaces: Int? = none) -> sql.Statement {
+  """
+    insert into placement (contract_id, slot, beekeeper_id, hive_id, placed_at, replaces_id)
+    select {contract}, {slot}, beekeeper_id, id, now(), {replaces} from hive where id = {hive}
+    """
+}
+
+test "the database refuses a placement that breaks a rule" {
+  with_server(() => {
+    (ann, bo) = (new_yard("ann"), new_yard("bo"))
+    (gus, ida) = (join("gus", :grower), join("ida", :inspector))
+    (contract, other) = (new_contract(gus, hive_count: 2), new_contract(gus))
+    first = created(ann.place(contract, ann.hives[0]))
+    spare = ann.hives[2]
+    expect_refused("one_replacement_in_slot", placement(contract, 1, spare))
+    expect_refused("placement_fits_contract", placement(contract, 3, spare))
+    expect_refused("hive_is_in_one_field", placement(other, 1, ann.hives[0]))
+    expect_refused("only_weak_hive_is_replaced", placement(contract, 1, spare, first))
+    _ = created(sample(ida, first, 4))
+    expect_refused("only_weak_hive_is_replaced", placement(contract, 1, spare, first))
+
+    _ = created(sample(ida, first, 3))
+    expect_refused("replacement_keeps_slot", placement(contract, 2, spare, first))
+    expect_refused("replacement_keeps_slot", placement(contract, 1, bo.hives[0], first))
+
+    second = created(ann.replace(first, ann.hives[1]))
+    _ = created(sample(ida, second, 0))
+    expect_refused("one_replacement_in_slot", placement(contract, 1, spare, first))
+    expect_refused("one_replacement_in_slot", placement(contract, 1, spare, second))
+    expect_refused("hive_serves_once", placement(contract, 2, ann.hives[0]))
+
+    _ = new_quarantine(ida, ann.apiary)
+    expect_refused("placement_respects_quarantine", placement(contract, 2, spare))
+
+    scenes.pass_days(3)
+    expect_refused("placement_fits_contract", placement(contract, 2, bo.hives[0]))
+  })
+}
+
+test "the database refuses to rewrite what an amount rests on" {
+  with_server(() => {
+    (ann, gus, ida) = (new_yard("ann"), join("gus", :grower), join("ida", :inspector))
+    contract = new_contract(gus)
+    _ = created(sample(ida, created(ann.place(contract, ann.hives[0])), 9))
+    _ = created(ann.place(contract, ann.hives[1]))
+
+    expect_refused("hive_is_final", "update hive set tag = tag || '!'")
+    expect_refused("contract_is_final", "update contract set min_frames = 9")
+    expect_refused("band_is_final", "update band set rate = 1")
+    expect_refused("band_lasts_as_long_as_contract", "delete from band where min_frames = 8")
+    expect_refused("bands_come_before_hives", "insert into band values ({contract}, 9, 1)")
+    expect_refused("placement_is_final", "update placement set slot = 3 where slot = 2")
+    expect_refused("placement_is_kept", "delete from placement where slot = 2")
+    expect_refused("inspection_is_final", "update inspection set frames = 1")
+    expect_refused("inspection_is_kept", "delete from inspection")
+  })
+}
