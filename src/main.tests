@@ -1,0 +1,116 @@
+// Tests of the whole server, which cover routes that are added later too.
+import tasks
+import time
+import server/access_test { Customer }
+import server/request_search
+import server/scenarios { Reply }
+import ./scenes {
+  created, fake_keys, join, new_contract, new_quarantine, new_yard, refusal, sample, with_server,
+}
+
+with scenarios
+with Keys, keys.KeyChecks = fake_keys()
+
+fn moment_at(reply: Reply, field: Str) -> Moment {
+  time.parse(reply.text_at(field)) else panic("that field is a time")
+}
+
+test "a placement that races a quarantine is either before it or refused" {
+  with_server(() => {
+    (ann, ida) = (new_yard("ann"), join("ida", :inspector))
+    contract = new_contract(join("gus", :grower))
+    head_start = each(0ms, 1ms, 3ms, 10ms, 50ms)
+    replies = tasks.map_index(4, i => {
+      if i == 1 {
+        return ida.post("/apiaries/{ann.apiary}/quarantines", `{"reason":"Mites"}`)
+      }
+
+      scenarios.wait(head_start * i)
+      ann.place(contract, ann.hives[i])
+    })
+
+    declared_at = moment_at(replies[1], "declared_at")
+    for i in [0, 2, 3] {
+      if replies[i].status() == 201 {
+        expect moment_at(replies[i], "placed_at") <= declared_at
+      } else {
+        expect refusal(replies[i]) == "apiary_quarantined"
+      }
+    }
+  })
+}
+
+test "a replacement that races a better inspection doesn't remove a hive that was found strong" {
+  with_server(() => {
+    (ann, ida) = (new_yard("ann"), join("ida", :inspector))
+    weak = created(ann.place(new_contract(join("gus", :grower)), ann.hives[0]))
+    _ = created(sample(ida, weak, 1))
+
+    first = each(0, 1)
+    statuses = tasks.map_index(2, i => {
+      reply = if i == first { sample(ida, weak, 9) } else { ann.replace(weak, ann.hives[1]) }
+      reply.status()
+    })
+
+    expect statuses.sorted() == [201, 409]
+  })
+}
+
+test "a replacement whose reply is lost can be sent again, and is made once" {
+  set_time_limit(2m)
+  with_server(() => {
+    (ann, gus) = (new_yard("ann"), join("gus", :grower))
+    contract = new_contract(gus)
+    weak = created(ann.place(contract, ann.hives[0]))
+    _ = created(sample(join("ida", :inspector), weak, 1))
+
+    retrying = scenes.Yard { ..copy ann, keeper: ann.keeper.with_header("idempotency-key", "k") }
+    _ = simulate(only: [:lost_reply], () => retrying.replace(weak, ann.hives[1]))
+    expect retrying.replace(weak, ann.hives[1]).status() == 201
+    expect gus.get("/contracts/{contract}/placements").int_at("items.size") == 2
+  })
+}
+
+// A customer is a grower and the beekeeper who supplies them. Inspectors serve everyone.
+fn set_up(name: Str) -> Customer {
+  (yard, grower) = (new_yard(name), join("{name} farms", :grower))
+  inspector = join("inspector {yard.apiary}", :inspector)
+  contract = new_contract(grower)
+  weak = created(yard.place(contract, yard.hives[0]))
+  _ = created(sample(inspector, weak, 1))
+  _ = created(yard.replace(weak, yard.hives[1]))
+  _ = inspector.post("/quarantines/{new_quarantine(inspector, yard.apiary)}/lift", "")
+  _ = grower.delete("/contracts/{new_contract(grower)}")
+  Customer {
+    people: [yard.keeper, grower],
+    staff: [inspector, scenes.admin()],
+    staff_only: [
+      "/accounts/*",
+      "POST /apiaries/:id/quarantines",
+      "POST /quarantines/:id/lift",
+      "POST /placements/:id/inspections",
+    ],
+  }
+}
+
+test "each route keeps customers apart" {
+  set_time_limit(10m)
+  access_test.run(with_server, set_up, [
+    // A contract is an offer to every beekeeper. contracts.tests keeps growers apart.
+    :shared_reply("GET /contracts"),
+    :shared("GET /contracts/:id"),
+    :shared_input("GET /contracts/:id/placements", "id"),
+    :shared_input("POST /contracts/:id/placements", "id"),
+
+    // A grower sees the hives that a beekeeper places with them, and that beekeeper's name.
+    :grants_access("POST /contracts/:id/placements"),
+  ])
+}
+
+test "no sequence of requests breaks a rule or gets a 500" (seed: request_search.Seed) {
+  set_time_limit(10m)
+  request_search.run(with_server, seed, name => {
+    customer = set_up(name)
+    Customer { people: customer.people + customer.staff }
+  }, requests: 300)
+}
