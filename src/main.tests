@@ -19,18 +19,15 @@ test "a placement that races a quarantine is either before it or refused" {
   with_server(() => {
     (ann, ida) = (new_yard("ann"), join("ida", :inspector))
     contract = new_contract(join("gus", :grower))
-    head_start = each(0ms, 1ms, 3ms, 10ms, 50ms)
+    delay = each(0ms, 1ms, 2ms, 4ms, 8ms, 16ms, 32ms, 64ms)
     replies = tasks.map_index(4, i => {
-      if i == 1 {
-        return ida.post("/apiaries/{ann.apiary}/quarantines", `{"reason":"Mites"}`)
-      }
-
-      scenarios.wait(head_start * i)
-      ann.place(contract, ann.hives[i])
+      if i < 3 { return ann.place(contract, ann.hives[i]) }
+      scenarios.wait(delay)
+      ida.post("/apiaries/{ann.apiary}/quarantines", `{"reason":"Mites"}`)
     })
 
-    declared_at = moment_at(replies[1], "declared_at")
-    for i in [0, 2, 3] {
+    declared_at = moment_at(replies[3], "declared_at")
+    for i in 0..3 {
       if replies[i].status() == 201 {
         expect moment_at(replies[i], "placed_at") <= declared_at
       } else {
