@@ -1,0 +1,141 @@
+#!/usr/bin/env python3
+"""Runs a season on two copies of the built server that share a database, with requests that race.
+
+Every hive is found weak and replaced, which gives a contract the most rows that it needs. The
+argument is the contract's hive count. PROGRAM, PORT and an empty DATABASE_URL have to be set.
+"""
+import datetime
+import http.client
+import json
+import os
+import secrets
+import subprocess
+import sys
+import threading
+import time
+from concurrent.futures import ThreadPoolExecutor
+from decimal import Decimal
+
+HIVES = int(sys.argv[1]) if len(sys.argv) > 1 else 300
+ADMIN = secrets.token_hex(16)
+PORTS = [int(os.environ["PORT"]), int(os.environ["PORT"]) + 1]
+local = threading.local()
+
+
+def call(token, method, path, body=None, copy=0):
+    port = PORTS[copy % 2]
+    connection = vars(local).setdefault(str(port), http.client.HTTPConnection("127.0.0.1", port))
+    headers = {"authorization": f"Bearer {token}", "content-type": "application/json"}
+    connection.request(method, path, None if body is None else json.dumps(body), headers)
+    reply = connection.getresponse()
+    return reply.status, json.loads(reply.read(), parse_float=Decimal)
+
+
+def get(token, path):
+    vars(local).clear()  # The server closes a connection that has been idle for long.
+    began = time.monotonic()
+    status, body = call(token, "GET", path)
+    assert status == 200, (path, status, body)
+    print(f"GET {path}: {time.monotonic() - began:.2f} s", flush=True)
+    return body
+
+
+def add(token, path, body=None, copy=0):
+    status, added = call(token, "POST", path, body, copy)
+    assert status == 201, (path, status, added)
+    return added
+
+
+def join(name, role):
+    account = add(ADMIN, "/accounts", {"name": name, "role": role})["id"]
+    return add(ADMIN, f"/accounts/{account}/token")["token"]
+
+
+def at_once(label, count, step):
+    began = time.monotonic()
+    with ThreadPoolExecutor(12) as pool:
+        results = list(pool.map(step, range(count)))
+    print(f"{label}: {count} in {time.monotonic() - began:.1f} s", flush=True)
+    return results
+
+
+def accepted(replies, refusal):
+    for status, body in replies:
+        assert status == 201 or (status, body.get("code")) == (409, refusal), (status, body)
+    return [body for status, body in replies if status == 201]
+
+
+def wait_until_up(port):
+    for _ in range(600):
+        try:
+            connection = http.client.HTTPConnection("127.0.0.1", port)
+            connection.request("GET", "/healthz")
+            if connection.getresponse().status == 200:
+                return
+        except OSError:
+            pass
+        time.sleep(0.1)
+    sys.exit("the server didn't start")
+
+
+def season():
+    keeper, inspector = join("🐝" * 200, "beekeeper"), join("Ida", "inspector")
+    grower = join("Gus", "grower")
+    today, week = datetime.date.today(), datetime.timedelta(7)
+    contract = add(grower, "/contracts", {
+        "crop": "Almonds", "starts_on": str(today - week), "ends_on": str(today + week),
+        "hive_count": HIVES, "min_frames": 4,
+        "bands": [{"min_frames": frames, "rate": frames * 10_000} for frames in range(101)],
+    })["id"]
+    apiary = add(keeper, "/apiaries", {"name": "Ridge"})["id"]
+    hives = at_once("hives", 2 * HIVES + 20, lambda i: add(
+        keeper, f"/apiaries/{apiary}/hives", {"tag": f"hive {i}"}, i)["id"])
+
+    # Twenty hives too many arrive.
+    placed = accepted(at_once("placements", HIVES + 20, lambda i: call(
+        keeper, "POST", f"/contracts/{contract}/placements", {"hive_id": hives[i]}, i,
+    )), "contract_full")
+    assert sorted(placement["slot"] for placement in placed) == list(range(1, HIVES + 1))
+
+    def inspect(placements, frames):
+        return at_once("inspections", HIVES, lambda i: add(
+            inspector, f"/placements/{placements[i]['id']}/inspections", {"frames": frames}, i))
+
+    inspect(placed, 3)
+
+    # Each replacement is sent to both copies.
+    replacements = accepted(at_once("replacements", 2 * HIVES, lambda i: call(
+        keeper, "POST", f"/placements/{placed[i // 2]['id']}/replacement",
+        {"hive_id": hives[HIVES + 20 + i // 2]}, i,
+    )), "already_replaced")
+    assert len(replacements) == HIVES
+    assert get(grower, "/owed")["items"][0]["amount"] == 30_000 * HIVES
+
+    latest = inspect(replacements, 100)
+    [owed] = get(grower, "/owed")["items"]
+    assert owed["amount"] == 1_000_000 * HIVES
+    shown = owed["contracts"][0]["inspections"]
+    assert sorted(shown, key=lambda row: row["id"]) == sorted(latest, key=lambda row: row["id"])
+
+    for token in [keeper, grower, inspector]:
+        page = get(token, f"/contracts/{contract}/placements")
+        assert len(page["items"]) == min(500, 2 * HIVES)
+        assert len(get(token, f"/placements/{placed[0]['id']}/inspections")["items"]) == 1
+    assert len(get(keeper, f"/apiaries/{apiary}/hives")["items"]) == min(500, len(hives))
+    assert get(grower, f"/contracts/{contract}")["hives_placed"] == HIVES
+
+
+servers = [
+    subprocess.Popen(
+        [os.environ["PROGRAM"]], env={**os.environ, "PORT": str(port), "ADMIN_TOKEN": ADMIN},
+        stderr=open(f"server-{port}.log", "w"))
+    for port in PORTS
+]
+try:
+    for port in PORTS:
+        wait_until_up(port)
+    season()
+finally:
+    for server in servers:
+        server.terminate()
+        server.wait()
