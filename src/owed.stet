@@ -12,7 +12,10 @@ import ./contracts { Contract }
 import ./inputs { Paging }
 import ./pay { Average, Band, Earnings, Inspection, Money, Slot }
 
-pub fn add_routes(edit router: http.Router<Text>) { router.query("GET /owed", list_owed) }
+pub fn add_routes(edit router: http.Router<Text>) {
+  // A large grower's report has hundreds of thousands of inspections.
+  router.with(http.Options { cpu: 5s }, group => group.query("GET /owed", list_owed))
+}
 
 type Status = in_band | below_bands | unsampled
 

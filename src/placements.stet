@@ -38,6 +38,8 @@ pub data Placement is Row {
 
 Placement is json.Json { writes_null = true }
 
+// The `limit` has Postgres look up each hive by itself. With a plain join, it reads all of a
+// grower's hives for every page.
 fn seen_by(party: Party) -> sql.Rows<Placement> {
   """
     select placement.id, placement.contract_id, placement.slot, placement.beekeeper_id,
@@ -53,7 +55,9 @@ fn seen_by(party: Party) -> sql.Rows<Placement> {
       (
         select later.id from {party.placements()} later where later.replaces_id = placement.id
       ) as replaced_by_id
-    from {party.placements()} join {party.hives()} on hive.id = placement.hive_id
+    from {party.placements()} cross join lateral (
+      select * from {party.hives()} where hive.id = placement.hive_id limit 1
+    ) hive
     """
 }
 
