@@ -13,7 +13,7 @@
 4. No hive comes to my field from a quarantined apiary, not even as a replacement.
 5. A hive that I rent isn't rented to someone else at the same time.
 6. Nobody rewrites a contract's terms, a placement or an inspection afterward.
-7. Nobody acts in my name or outside their role, and no other grower or beekeeper sees my hives, their inspections or what I owe.
+7. Nobody acts in my name or outside their role, and only a deal's own parties and inspectors see its hives and their inspections. Only I see what I owe.
 
 ## Other rules
 - A hive and its replacement share one *slot* of the contract, and a slot gives the average one reading at most: the replacement's latest inspection, or until it has one, the original's. So swapping a weak hive gains nothing until an inspector has seen the new one.

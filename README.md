@@ -1,3 +1,80 @@
 # Pollination hive contracts
 
-An HTTP service on Postgres that tracks beehives rented to growers. SPEC.md describes it, and NOTES.md has its rules.
+An HTTP service on Postgres for growers who rent beehives. A grower offers a contract, beekeepers place hives on it, and inspectors sample those hives and declare quarantines. The grower can then ask what each beekeeper is owed, with the inspections behind each amount. NOTES.md has the rules, and what was decided where SPEC.md is silent.
+
+## Running it
+
+Postgres 14 or later has to be installed.
+
+    export ADMIN_TOKEN=$(openssl rand -hex 16)
+    stet run        # serves at http://127.0.0.1:8080, on a development database
+    stet release    # builds out/, which runs on the database that DATABASE_URL names
+
+HOST and PORT say where it listens, and HOSTS lists the names that it answers to. Any number of copies can share a database.
+
+While it runs on a new database, try this in a shell that has the same ADMIN_TOKEN:
+
+```sh
+post() { curl -s "127.0.0.1:8080$2" -H "Authorization: Bearer $1" --json "$3"; echo; }
+join() {
+  id=$(post "$ADMIN_TOKEN" /accounts "{\"name\":\"$1\",\"role\":\"$2\"}" | tr -dc 0-9)
+  post "$ADMIN_TOKEN" "/accounts/$id/token" '' | cut -d '"' -f 4
+}
+ann=$(join Ann beekeeper) gus=$(join Gus grower) ida=$(join Ida inspector)
+
+post "$gus" /contracts '{"crop": "Almonds", "starts_on": "2027-01-01", "ends_on": "2037-01-01",
+  "hive_count": 40, "min_frames": 4,
+  "bands": [{"min_frames": 4, "rate": 150}, {"min_frames": 8, "rate": 195.50}]}'
+post "$ann" /apiaries '{"name": "Ridge"}'
+post "$ann" /apiaries/1/hives '{"tag": "A1"}'
+post "$ann" /apiaries/1/hives '{"tag": "A2"}'
+post "$ann" /contracts/1/placements '{"hive_id": 1}'
+post "$ida" /placements/1/inspections '{"frames": 2}'
+post "$ann" /placements/1/replacement '{"hive_id": 2}'
+post "$ida" /placements/2/inspections '{"frames": 9}'
+curl -s 127.0.0.1:8080/owed -H "Authorization: Bearer $gus"    # Ann is owed 195.50
+```
+
+## Routes
+
+| Route | Who | Body, or what it shows |
+|-|-|-|
+| `POST /accounts` | admin | `name`, and a `role` of `beekeeper`, `grower` or `inspector` |
+| `POST /accounts/:id/token` | admin | Shows a new token once, and ends the last one |
+| `GET /accounts` | admin | |
+| `POST /apiaries` | beekeeper | `name` |
+| `POST /apiaries/:id/hives` | its beekeeper | `tag` |
+| `GET /apiaries`, `GET /apiaries/:id/hives` | its beekeeper, inspectors | |
+| `POST /apiaries/:id/quarantines` | inspector | `reason` |
+| `POST /quarantines/:id/lift` | inspector | |
+| `GET /quarantines` | the apiary's beekeeper, inspectors | |
+| `POST /contracts` | grower | As above |
+| `DELETE /contracts/:id` | its grower | Withdraws a contract that has no hives |
+| `GET /contracts`, `GET /contracts/:id` | its grower, beekeepers, inspectors | The second adds `bands` and `hives_placed` |
+| `POST /contracts/:id/placements` | beekeeper | `hive_id` |
+| `POST /placements/:id/replacement` | its beekeeper | `hive_id` |
+| `GET /contracts/:id/placements` | its grower, inspectors, and beekeepers for their own hives | Each hive's `latest_frames`, its replacement, and `apiary_is_quarantined` |
+| `POST /placements/:id/inspections` | inspector | `frames` |
+| `GET /placements/:id/inspections` | its beekeeper and grower, inspectors | All of them, oldest first |
+| `GET /owed` | grower | Each beekeeper's `amount`, and for each contract its hives, average, band, amount and the inspections that count. `?contract_id=` narrows it to one |
+| `GET /healthz` | anyone | |
+
+- A list has `items`, and a `next` to send as `?after=` if there are more. `?limit=` is 500 at most.
+- A write that a rule refuses gets 409, with a `code` such as `apiary_quarantined` or `is_replacement`. The wrong role gets 403, and someone else's row gets 404.
+- A write that's repeated with the same `Idempotency-Key` header is only done once, apart from a request for a token.
+- A contract has up to 100,000 hives, a hive up to 100 frames, and a rate is up to 1,000,000.00. Amounts have two decimal places, in whatever currency the parties use. Accounts have no quotas, since the admin chooses who gets one.
+- `/owed` is worked out on each request. With 500,000 inspections behind it, it took 3 s and was 63 MB, so a far larger grower should ask by contract.
+
+## What's proved, checked and tested
+
+**Proved,** for whatever rows were read from the database:
+- A beekeeper's amount on a contract is their number of slots times the rate of the highest band that the exact average reaches, or nothing if it reaches none. A slot is a hive with its replacement, if it has one, and gives the average one reading at most. The inspections that are returned with an amount are the ones that were averaged.
+- That amount is never negative. If a contract's rates rise with strength, a higher average never earns less for as many slots. A beekeeper's total is the sum of their contracts' amounts.
+- No route saves a placement or a replacement outside the contract's dates, in a slot beyond its hive count, from a quarantined apiary, or of a hive that's on another contract or has been on this one. None replaces a hive unless it's an original, not yet replaced, whose latest inspection is below the minimum. Those checks refuse nothing else.
+- Each placement and replacement is saved in a transaction that has called for its contract's lock and an apiary's.
+
+The SQL that takes those locks, finds those rows and saves the result is only tested. That includes finding a hive's latest inspection, pairing it with its replacement, choosing which contracts go into a total, and passing those rows to the proved functions.
+
+**Checked by the database** at every commit, whoever writes: those rules for placements and replacements, and that no hive, contract, band, placement or inspection is edited, and no placement or inspection deleted.
+
+**Only tested:** who may see and do what, requests that race, and lost replies. The server is also compared with a plain model through random seasons. test/season.py runs two copies of the built program on one database, and slow/largest.sh does so for the largest contract.
