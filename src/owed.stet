@@ -70,14 +70,30 @@ fn load_shares(edit tx: Tx, party: Party, placed: sql.Rows<Placements>) -> List<
     where contract.id in (select placement.contract_id from {placed}) order by contract.id
     """)
 
-  var shares = List<Share>()
-  for contract in served {
-    bands = contracts.bands_of(edit tx, party.bands(), contract.id)
-    slots = load_slots(edit tx, party, placed.where("contract_id = {contract.id}"))
-    shares.push(share_of(contract, pay.earnings(bands, slots), today))
+  served.map(contract => load_share(edit tx, party, placed, contract, today))
+}
+
+fn load_share(
+  edit tx: Tx,
+  party: Party,
+  placed: sql.Rows<Placements>,
+  contract: Contract,
+  today: time.Date,
+) -> Share {
+  // A contract is priced by its own bands and slots, and the amount is shown under its id.
+  claim before pay.earnings(priced_by, paid_for) {
+    contracts.bands_of(id: contract.id) returned priced_by
+      and load_slots(id: contract.id) returned paid_for
   }
 
-  shares
+  claim if succeeds {
+    result.contract_id == contract.id
+      and any pay.earnings returned earned { result.amount == earned.amount }
+  }
+
+  bands = contracts.bands_of(edit tx, party.bands(), contract.id)
+  slots = load_slots(edit tx, party, placed, contract.id)
+  share_of(contract, pay.earnings(bands, slots), today)
 }
 
 fn share_of(contract: Contract, take earned: Earnings, today: time.Date) -> Share {
@@ -104,8 +120,14 @@ fn status_of(earned: Earnings) -> Status {
 
 data Latest is Row { slot: Int, is_replacement: Bool, inspection: Inspection }
 
-// `placed` has one beekeeper's placements on one contract.
-fn load_slots(edit tx: Tx, party: Party, placed: sql.Rows<Placements>) -> List<Slot> {
+// `theirs` has one beekeeper's placements.
+fn load_slots(
+  edit tx: Tx,
+  party: Party,
+  theirs: sql.Rows<Placements>,
+  id: Id<Contracts>,
+) -> List<Slot> {
+  placed = theirs.where("contract_id = {id}")
   numbers = tx.all<Int>("select slot from {placed} where replaces_id is null order by slot")
   found = tx.all<Latest>("""
     select placement.slot, placement.replaces_id is not null as is_replacement, placement.hive_id,

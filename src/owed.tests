@@ -1,13 +1,14 @@
 import keys
 import server/scenarios
 import ./scenes {
-  created, fake_keys, join, new_contract, new_quarantine, new_yard, pass_days, sample, with_server,
+  created, fake_keys, join, new_contract, new_quarantine, new_yard, pass_days, sample, terms,
+  with_server,
 }
 
 with scenarios
 with Keys, keys.KeyChecks = fake_keys()
 
-// The bands are 100.50 from 4 frames, 150 from 6 and 200 from 8.
+// The usual bands are 100.50 from 4 frames, 150 from 6 and 200 from 8.
 
 test "each beekeeper has their own average on each contract, and one total" {
   with_server(() => {
@@ -37,6 +38,30 @@ test "each beekeeper has their own average on each contract, and one total" {
 
     expect gil.get("/owed").text_at("items.0.contracts.0.status") == "unsampled"
     expect ann.keeper.get("/owed").status() == 403 and ida.get("/owed").status() == 403
+  })
+}
+
+test "equally strong hives are paid by the bands of their own contracts" {
+  with_server(() => {
+    (ann, gus, ida) = (new_yard("ann"), join("gus", :grower), join("ida", :inspector))
+    offers = [
+      terms(),
+      terms(bands: `[{"min_frames":2,"rate":70.25},{"min_frames":7,"rate":300}]`, min_frames: 9),
+      terms(bands: `[{"min_frames":7,"rate":500}]`, min_frames: 1),
+    ]
+
+    for at, body in offers {
+      contract = created(gus.post("/contracts", body))
+      _ = created(sample(ida, created(ann.place(contract, ann.hives[at])), 6))
+    }
+
+    // A contract's minimum only says which hives may be replaced, and not which are paid.
+    owed = gus.get("/owed")
+    for at, amount in ["150.00", "70.25", "0.00"] {
+      expect owed.json_at("items.0.contracts.{at}.amount") == amount
+    }
+
+    expect owed.json_at("items.0.amount") == "220.25"
   })
 }
 

@@ -57,16 +57,17 @@ pub fn new_quarantine(inspector: TestClient, apiary: Int) -> Int {
 const usual_bands: Str =
   `[{"min_frames":8,"rate":200},{"min_frames":4,"rate":100.50},{"min_frames":6,"rate":150}]`
 
-// Returns the body of a contract whose minimum is 4 frames.
+// Returns the body of a contract.
 pub fn terms(
   hive_count: Int = 3,
   starts_on: Str = "2027-03-01",
   ends_on: Str = "2027-03-03",
   bands: Str = usual_bands,
+  min_frames: Int = 4,
 ) -> Text {
   """
     \{"crop":"Almonds","starts_on":"{starts_on}","ends_on":"{ends_on}",
-    "hive_count":{hive_count},"min_frames":4,"bands":{bands}}
+    "hive_count":{hive_count},"min_frames":{min_frames},"bands":{bands}}
     """
 }
 
