@@ -3,46 +3,74 @@
 import keys
 import random
 import server/scenarios { Reply, TestClient }
-import ./scenes { Yard, created, fake_keys, join, new_yard, sample, terms, with_server }
+import ./scenes { Yard, add_yard, created, fake_keys, join, refusal, sample, terms, with_server }
 
 with scenarios
 with Keys, keys.KeyChecks = fake_keys()
 
-// Growers, beekeepers, contracts and placements go by their position, and days from the first.
-data Deal { grower: Int, first_day: Int, last_day: Int, hive_count: Int }
+// Growers, beekeepers, yards, contracts and placements go by their position, and days from the
+// first. `bands` has each band's frames and its rate in cents, from the lowest up.
+data Deal {
+  grower: Int,
+  days: (Int, Int),
+  hive_count: Int,
+  min_frames: Int,
+  bands: List<(Int, Int)>,
+}
 
+// No two share a minimum or a rate, so using another contract's terms changes an answer. A minimum
+// is above, below or at the lowest band, and the second contract's rates don't always rise.
 const deals: List<Deal> = [
-  Deal { grower: 0, first_day: 0, last_day: 1, hive_count: 3 },
-  Deal { grower: 0, first_day: 1, last_day: 3, hive_count: 4 },
-  Deal { grower: 1, first_day: 0, last_day: 2, hive_count: 2 },
+  Deal { grower: 0, days: (0, 1), hive_count: 3, min_frames: 4, bands: [(2, 8_000), (5, 12_025)] },
+  Deal {
+    grower: 0,
+    days: (1, 3),
+    hive_count: 4,
+    min_frames: 7,
+    bands: [(0, 1), (4, 900), (6, 75)],
+  },
+  Deal { grower: 1, days: (0, 2), hive_count: 2, min_frames: 2, bands: [(3, 9_999), (8, 14_000)] },
+  Deal { grower: 1, days: (2, 3), hive_count: 4, min_frames: 5, bands: [(5, 10_050), (7, 20_000)] },
 ]
 
-data Seen { id: Int, frames: Int }
-data Placed { id: Int, deal: Int, keeper: Int, hive: Int, replaces: Int?, seen: List<Seen> = [] }
+fn keeper_of(yard: Int) -> Int { yard / 2 }
 
-// Each quarantine that stands has its beekeeper and its id.
+data Seen { id: Int, frames: Int }
+data Placed { id: Int, deal: Int, yard: Int, hive: Int, replaces: Int?, seen: List<Seen> = [] }
+
+// Each quarantine that stands has its yard and its id.
 data Model { today: Int = 0, placed: List<Placed> = [], quarantines: List<(Int, Int)> = [] }
 
-fn Model.is_running(self, deal: Int) -> Bool {
-  deals[deal].first_day <= @today <= deals[deal].last_day
-}
+fn Model.has_ended(self, deal: Int) -> Bool { @today > deals[deal].days.1 }
 
 fn Model.replacement_of(self, placed: Placed) -> Placed? {
   copy @placed.first_where(other => other.replaces == some(placed.id))
 }
 
-fn Model.may_supply(self, deal: Int, keeper: Int, hive: Int) -> Bool {
-  is_taken = @placed.any(
-    other => other.hive == hive
-      and (other.deal == deal or (@is_running(other.deal) and @replacement_of(other) is none))
-  )
+// Each rule's code, and whether a request breaks it.
+type Rules = List<(Text, Bool)>
 
-  @is_running(deal) and @quarantines.all(quarantine => quarantine.0 != keeper) and not is_taken
+fn Model.date_rules(self, deal: Int) -> Rules {
+  [("not_started", @today < deals[deal].days.0), ("ended", @has_ended(deal))]
 }
 
-// Returns what a beekeeper has earned on a contract in cents, and the inspections that count.
-fn Model.share(self, deal: Int, keeper: Int) -> (Int, List<Seen>) {
-  originals = @placed.filter(it => it.deal == deal and it.keeper == keeper and it.replaces is none)
+fn Model.supply_rules(self, deal: Int, yard: Int, hive: Int) -> Rules {
+  served = @placed.filter(other => other.hive == hive)
+  is_in_use = served.any(other => not @has_ended(other.deal) and @replacement_of(other) is none)
+  @date_rules(deal) + [
+    ("apiary_quarantined", @quarantines.any(quarantine => quarantine.0 == yard)),
+    ("hive_already_used", served.any(other => other.deal == deal)),
+    ("hive_in_use", is_in_use),
+  ]
+}
+
+// What a beekeeper has earned on a contract, and the inspections that count.
+data Share { hives: Int, counted: List<Seen>, band: (Int, Int)? = none, cents: Int = 0 }
+
+fn Model.share(self, deal: Int, keeper: Int) -> Share {
+  originals =
+    @placed.filter(it => it.deal == deal and keeper_of(it.yard) == keeper and it.replaces is none)
+
   var counted = List<Seen>()
   for original in originals {
     var history = copy original.seen
@@ -50,18 +78,18 @@ fn Model.share(self, deal: Int, keeper: Int) -> (Int, List<Seen>) {
     if history.last() is some(latest) { counted.push(latest) }
   }
 
-  if counted.is_empty() { return (0, []) }
-  rate = match counted.sum(seen => seen.frames) / counted.size {
-    0..=3 => 0
-    4 | 5 => 10_050
-    6 | 7 => 15_000
-    else => 20_000
-  }
-
-  (rate * originals.size, counted)
+  hives = originals.size
+  if counted.is_empty() { return Share { hives, counted } }
+  average = counted.sum(seen => seen.frames) / counted.size
+  band = deals[deal].bands.last_where(it => it.0 <= average) else return Share { hives, counted }
+  Share { hives, counted, band, cents: band.1 * hives }
 }
 
-fn money(cents: Int) -> Text { "{cents / 100}.{(cents % 100).zero_pad(2)}" }
+fn two_places(hundredths: Int) -> Text { "{hundredths / 100}.{(hundredths % 100).zero_pad(2)}" }
+
+fn band_json(band: (Int, Int)) -> Text {
+  "\{\"min_frames\":{band.0},\"rate\":{two_places(band.1)}}"
+}
 
 data Season {
   yards: List<Yard>,
@@ -74,84 +102,111 @@ data Season {
 fn new_season() -> Season {
   growers: List<TestClient> = [join("gus", :grower), join("gil", :grower)]
   contracts = deals.map(deal => {
-    body = terms(deal.hive_count, "2027-03-0{deal.first_day + 1}", "2027-03-0{deal.last_day + 1}")
+    (starts_on, ends_on) = ("2027-03-0{deal.days.0 + 1}", "2027-03-0{deal.days.1 + 1}")
+    bands = deal.bands.map(band_json).join(",")
+    body = terms(deal.hive_count, starts_on, ends_on, "[{bands}]", deal.min_frames)
     created(growers[deal.grower].post("/contracts", body))
   })
 
-  yards: List<Yard> = [new_yard("ann"), new_yard("bo")]
+  keepers = [join("ann", :beekeeper), join("bo", :beekeeper)]
+  yards = List.filled_by(4, yard => add_yard(keepers[keeper_of(yard)], "yard {yard}"))
   Season { yards, growers, inspector: join("ida", :inspector), contracts }
 }
 
-// Returns the new row's id, if the request was allowed.
-fn outcome(reply: Reply, is_allowed: Bool) -> Int? {
-  expect reply.status() == if is_allowed { 201 } else { 409 }
-  if is_allowed { reply.int_at("id") } else { none }
+// Returns the new row's id, if the request breaks no rule. A refusal has to name one that it
+// breaks.
+fn outcome(reply: Reply, rules: Rules) -> Int? {
+  if not rules.any(rule => rule.1) { return created(reply) }
+  expect rules.has((refusal(reply), true))
+  none
 }
 
-fn Season.place(edit self, deal: Int, keeper: Int, pick: Int) {
-  hive = @yards[keeper].hives[pick]
+fn Season.place(edit self, deal: Int, yard: Int, pick: Int) {
+  hive = @yards[yard].hives[pick]
   filled = @model.placed.count(other => other.deal == deal and other.replaces is none)
-  is_allowed = @model.may_supply(deal, keeper, hive) and filled < deals[deal].hive_count
-  id = outcome(@yards[keeper].place(@contracts[deal], hive), is_allowed) else return
-  @model.placed.push(Placed { id, deal, keeper, hive, replaces: none })
+  rules =
+    @model.supply_rules(deal, yard, hive) + [("contract_full", filled >= deals[deal].hive_count)]
+
+  id = outcome(@yards[yard].place(@contracts[deal], hive), rules) else return
+  @model.placed.push(Placed { id, deal, yard, hive, replaces: none })
 }
 
 fn Season.inspect(edit self, at: Int, frames: Int) {
   placed = @model.placed[at]
-  is_allowed = @model.is_running(placed.deal) and @model.replacement_of(placed) is none
-  id = outcome(sample(@inspector, placed.id, frames), is_allowed) else return
+  rules = @model.date_rules(placed.deal)
+    + [("already_replaced", @model.replacement_of(placed) is not none)]
+
+  id = outcome(sample(@inspector, placed.id, frames), rules) else return
   @model.placed[at].seen.push(Seen { id, frames })
 }
 
+// `pick` chooses among the hives of both of the beekeeper's yards.
 fn Season.replace(edit self, at: Int, pick: Int) {
   weak = @model.placed[at]
-  hive = @yards[weak.keeper].hives[pick]
-  is_allowed = @model.may_supply(weak.deal, weak.keeper, hive)
-    and weak.replaces is none
-    and @model.replacement_of(weak) is none
-    and weak.seen.last() is some(latest)
-    and latest.frames < 4
+  yard = keeper_of(weak.yard) * 2 + pick / 4
+  hive = @yards[yard].hives[pick % 4]
+  is_strong = weak.seen.last() is some(latest) and latest.frames >= deals[weak.deal].min_frames
+  rules = @model.supply_rules(weak.deal, yard, hive) + [
+    ("is_replacement", weak.replaces is not none),
+    ("already_replaced", @model.replacement_of(weak) is not none),
+    ("not_inspected", weak.seen.is_empty()),
+    ("not_below_minimum", is_strong),
+  ]
 
-  id = outcome(@yards[weak.keeper].replace(weak.id, hive), is_allowed) else return
-  @model.placed.push(Placed { id, deal: weak.deal, keeper: weak.keeper, hive, replaces: weak.id })
+  id = outcome(@yards[yard].replace(weak.id, hive), rules) else return
+  @model.placed.push(Placed { id, deal: weak.deal, yard, hive, replaces: weak.id })
 }
 
-fn Season.declare(edit self, keeper: Int) {
-  id = scenes.new_quarantine(@inspector, @yards[keeper].apiary)
-  @model.quarantines.push((keeper, id))
+fn Season.declare(edit self, yard: Int) {
+  id = scenes.new_quarantine(@inspector, @yards[yard].apiary)
+  @model.quarantines.push((yard, id))
 }
 
-fn Season.lift(edit self, keeper: Int) {
-  at = @model.quarantines.find_where(quarantine => quarantine.0 == keeper) else return
+fn Season.lift(edit self, yard: Int) {
+  at = @model.quarantines.find_where(quarantine => quarantine.0 == yard) else return
   (_, id) = @model.quarantines.remove(at)
   expect @inspector.post("/quarantines/{id}/lift", "").status() == 200
+}
+
+fn expect_share(report: Reply, path: Str, share: Share) {
+  expect report.int_at("{path}.hives") == share.hives
+  expect report.json_at("{path}.band") == (share.band.map(band_json) else "null")
+  expect report.json_at("{path}.amount") == two_places(share.cents)
+  expect report.int_at("{path}.inspections.size") == share.counted.size
+  for at, seen in share.counted {
+    expect report.int_at("{path}.inspections.{at}.id") == seen.id
+    expect report.int_at("{path}.inspections.{at}.frames") == seen.frames
+  }
+
+  (status, average) = (report.text_at("{path}.status"), report.json_at("{path}.average_frames"))
+  if share.counted.is_empty() {
+    expect status == "unsampled" and average == "null"
+  } else {
+    expect status == if share.band is none { "below_bands" } else { "in_band" }
+    expect average == two_places(100 * share.counted.sum(seen => seen.frames) / share.counted.size)
+  }
 }
 
 fn Season.expect_report(self, grower: Int) {
   report = @growers[grower].get("/owed")
   var listed = 0
-  for keeper in 0..@yards.size {
+  for keeper in 0..2 {
     var served = 0, total = 0
     for deal, agreed in deals {
-      has_hives = @model.placed.any(placed => placed.deal == deal and placed.keeper == keeper)
-      if agreed.grower != grower or not has_hives { continue }
+      share = @model.share(deal, keeper)
+      if agreed.grower != grower or share.hives == 0 { continue }
 
-      (cents, counted) = @model.share(deal, keeper)
       path = "items.{listed}.contracts.{served}"
       expect report.int_at("{path}.contract_id") == @contracts[deal]
-      expect report.json_at("{path}.amount") == money(cents)
-      expect report.int_at("{path}.inspections.size") == counted.size
-      for at, seen in counted {
-        expect report.int_at("{path}.inspections.{at}.id") == seen.id
-      }
-
+      expect report.json_at("{path}.has_ended") == "{@model.has_ended(deal)}"
+      expect_share(report, path, share)
       served += 1
-      total += cents
+      total += share.cents
     }
 
     if served == 0 { continue }
     expect report.int_at("items.{listed}.contracts.size") == served
-    expect report.json_at("items.{listed}.amount") == money(total)
+    expect report.json_at("items.{listed}.amount") == two_places(total)
     listed += 1
   }
 
@@ -167,14 +222,14 @@ test "the server agrees with the model through a season" {
       for _ in 0..40 {
         size = season.model.placed.size
         match if size == 0 { 0 } else { rng.below(20) } {
-          0..=3 => season.place(rng.below(deals.size), rng.below(2), rng.below(4))
+          0..=3 => season.place(rng.below(deals.size), rng.below(4), rng.below(4))
           4..=10 =>
             season.inspect(rng.below(size), rng.below(if rng.below(2) == 0 { 5 } else { 12 }))
-          11..=18 => season.replace(rng.below(size), rng.below(4))
-          else => season.declare(rng.below(2))
+          11..=18 => season.replace(rng.below(size), rng.below(8))
+          else => season.declare(rng.below(4))
         }
 
-        if rng.below(4) == 0 { season.lift(rng.below(2)) }
+        if rng.below(4) == 0 { season.lift(rng.below(4)) }
         season.expect_report(rng.below(2))
       }
 

@@ -44,6 +44,10 @@ test "a hive is placed within a contract's dates, and is free again the day afte
     scenes.pass_days(1)
     expect refusal(ann.place(first, ann.hives[2])) == "ended"
     expect ann.place(second, ann.hives[0]).status() == 201
+
+    // Its first contract has ended, but its second hasn't.
+    third = created(gus.post("/contracts", terms(ends_on: "2027-03-05")))
+    expect refusal(ann.place(third, ann.hives[0])) == "hive_in_use"
   })
 }
 

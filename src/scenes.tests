@@ -78,8 +78,9 @@ pub fn new_contract(grower: TestClient, hive_count: Int = 3) -> Int {
 // A beekeeper with an apiary of four hives.
 pub data Yard { keeper: TestClient, apiary: Int, hives: List<Int> }
 
-pub fn new_yard(name: Str) -> Yard {
-  keeper = join(name, :beekeeper)
+pub fn new_yard(name: Str) -> Yard { add_yard(join(name, :beekeeper), name) }
+
+pub fn add_yard(keeper: TestClient, name: Str) -> Yard {
   apiary = new_apiary(keeper, name)
   Yard { keeper, apiary, hives: List.filled_by(4, i => new_hive(keeper, apiary, "{name} {i}")) }
 }
