@@ -173,5 +173,21 @@ pub Migrations is db.Schema {
             < (select min_frames from contract where id = new.contract_id)
         """,
     ),
+    db_rules.on_insert(
+      "inspection_fits_contract",
+      "inspection",
+      """
+        exists (
+          select 1 from placement join contract on contract.id = placement.contract_id
+          where placement.id = new.placement_id
+            and (new.inspected_at at time zone 'UTC')::date
+              between contract.starts_on and contract.ends_on)
+        """,
+    ),
+    db_rules.on_insert(
+      "replaced_hive_is_not_inspected",
+      "inspection",
+      "not exists (select 1 from placement where replaces_id = new.placement_id)",
+    ),
   ]
 }

@@ -1,6 +1,7 @@
 // No route should be able to break these rules, so they're tried with statements of the test's own.
 import keys
 import sql
+import tasks
 import server/scenarios
 import server/test_db
 import ./scenes {
@@ -10,13 +11,17 @@ import ./scenes {
 with scenarios
 with Keys, keys.KeyChecks = fake_keys()
 
+fn send(statement: sql.Statement) {
+  with db.Pool = db.new_pool(), db.Db = test_db.of_scene() {
+    db.read_committed(tx => tx.must_change(statement))
+  }
+}
+
 // Sends a statement that has to be refused, and checks that it's by this rule.
 fn expect_refused(rule: Str, statement: sql.Statement) {
-  with db.Pool = db.new_pool(), db.Db = test_db.of_scene() {
-    db.transaction(tx => tx.execute(statement)) catch e {
-      expect "{e.detail()}".contains(rule)
-      return
-    }
+  send(statement) catch e {
+    expect "{e.detail()}".contains(rule)
+    return
   }
 
   panic("the database broke {rule}")
@@ -58,6 +63,53 @@ test "the database refuses a placement that breaks a rule" {
 
     scenes.pass_days(3)
     expect_refused("placement_fits_contract", placement(contract, 2, bo.hives[0]))
+  })
+}
+
+fn inspection(placed: Int, at: Str = "2027-03-01T12:00:00Z") -> sql.Statement {
+  """
+    insert into inspection (placement_id, inspector_id, frames, inspected_at)
+    select {placed}, id, 9, {at}::text::timestamptz from account where role = 'inspector'
+    """
+}
+
+test "the database refuses an inspection outside its contract's dates, or of a replaced hive" {
+  with_server(() => {
+    (ann, gus, ida) = (new_yard("ann"), join("gus", :grower), join("ida", :inspector))
+    longer = created(gus.post("/contracts", scenes.terms(3, "2027-01-01", "2027-12-31")))
+    _ = created(ann.place(longer, ann.hives[3]))
+
+    weak = created(ann.place(new_contract(gus), ann.hives[0]))
+    for at in ["2027-02-28T23:59:59.999999Z", "2027-03-04T00:00:00Z", "2027-03-03T20:00:00-08:00"] {
+      expect_refused("inspection_fits_contract", inspection(weak, at))
+    }
+
+    for at in ["2027-03-01T00:00:00Z", "2027-03-03T23:59:59.999999Z"] { send(inspection(weak, at)) }
+    expect gus.get("/placements/{weak}/inspections").int_at("items.size") == 2
+
+    _ = created(sample(ida, weak, 1))
+    replacement = created(ann.replace(weak, ann.hives[1]))
+    expect_refused("replaced_hive_is_not_inspected", inspection(weak))
+    send(inspection(replacement))
+  })
+}
+
+test "the database takes one of a replacement and a better inspection, even without the lock" {
+  with_server(() => {
+    (ann, ida) = (new_yard("ann"), join("ida", :inspector))
+    contract = new_contract(join("gus", :grower))
+    weak = created(ann.place(contract, ann.hives[0]))
+    _ = created(sample(ida, weak, 1))
+    var statements = [inspection(weak), placement(contract, 1, ann.hives[1], weak)]
+    if each(false, true) { statements.reverse() }
+    refusals = simulate(only: [], () => tasks.map_index(2, i => {
+      send(statements[i]) catch e { return "{e.detail()}" }
+      ""
+    })).sorted()
+
+    expect refusals[0] == ""
+    expect refusals[1].contains("replaced_hive_is_not_inspected")
+      or refusals[1].contains("only_weak_hive_is_replaced")
   })
 }
 
