@@ -189,5 +189,17 @@ pub Migrations is db.Schema {
       "inspection",
       "not exists (select 1 from placement where replaces_id = new.placement_id)",
     ),
+
+    // Only a lift ends a quarantine, and it leaves a record of who lifted it and when.
+    db_rules.on_delete("quarantine_is_kept", "quarantine", "false"),
+    db_rules.on_update(
+      "quarantine_is_only_lifted",
+      "quarantine",
+      """
+        old.lifted_at is null and new.lifted_at is not null
+          and new.id = old.id and new.apiary_id = old.apiary_id and new.reason = old.reason
+          and new.declared_by = old.declared_by and new.declared_at = old.declared_at
+        """,
+    ),
   ]
 }

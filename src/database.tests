@@ -131,3 +131,39 @@ test "the database refuses to rewrite what an amount rests on" {
     expect_refused("inspection_is_kept", "delete from inspection")
   })
 }
+
+type Change {}
+
+test "the database lets a quarantine be lifted once, and never deleted, moved or reworded" {
+  with_server(() => {
+    (ann, bo, ida) = (new_yard("ann"), new_yard("bo"), join("ida", :inspector))
+    contract = new_contract(join("gus", :grower))
+    _ = new_quarantine(ida, ann.apiary)
+    expect_refused("quarantine_is_kept", "delete from quarantine")
+
+    rule = "quarantine_is_only_lifted"
+    lift: sql.Fragment<Change> = "lifted_by = declared_by, lifted_at = now()"
+    changes: List<sql.Fragment<Change>> = [
+      "apiary_id = {bo.apiary}",
+      "id = id + 1",
+      "reason = 'Nothing'",
+      "declared_by = 1",
+      "declared_at = declared_at + interval '1 year'",
+    ]
+
+    for change in changes {
+      expect_refused(rule, "update quarantine set {change}")
+      expect_refused(rule, "update quarantine set {change}, {lift}")
+    }
+
+    expect_refused("quarantine_check", "update quarantine set lifted_at = now()")
+    expect scenes.refusal(ann.place(contract, ann.hives[0])) == "apiary_quarantined"
+
+    send("update quarantine set {lift}")
+    _ = created(ann.place(contract, ann.hives[0]))
+    expect_refused(rule, "update quarantine set lifted_by = 1")
+    expect_refused(rule, "update quarantine set lifted_at = declared_at")
+    expect_refused(rule, "update quarantine set lifted_by = null, lifted_at = null")
+    expect_refused("quarantine_is_kept", "delete from quarantine")
+  })
+}
