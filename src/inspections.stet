@@ -8,9 +8,10 @@ import server/row
 import server/row_ids { Id }
 import server/verbs { Verbs }
 import ./access { Inspector, Party, Placements }
+import ./contracts { Contract }
 import ./inputs { Paging }
 import ./pay { Frames, Inspection }
-import ./placements
+import ./placements { Placement }
 import ./rules
 
 pub fn add_routes(edit router: http.Router<Text>) {
@@ -50,10 +51,25 @@ fn inspect(
     fail refusal.to_error()
   }
 
+  Created(record(edit tx, inspector, contract, placement, new.frames, now))
+}
+
+// Every inspection is saved here.
+fn record(
+  edit tx: Tx,
+  inspector: Inspector,
+  contract: Contract,
+  placement: Placement,
+  frames: Frames,
+  now: Moment,
+) -> Inspection {
+  proved require rules.is_running(contract, time.date(now))
+  proved require placement.replaced_by_id is none
+
   added = row.required(tx.execute_one<Int>("""
     insert into {inspector.inspections()} (placement_id, inspector_id, frames, inspected_at)
-    values ({placement.id}, {inspector.id}, {new.frames}, {now}) returning id
+    values ({placement.id}, {inspector.id}, {frames}, {now}) returning id
     """))
 
-  Created(row.required(tx.find<Inspection>(seen_by(inspector.party()), added)))
+  row.required(tx.find<Inspection>(seen_by(inspector.party()), added))
 }

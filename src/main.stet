@@ -26,6 +26,16 @@ claim before placements.record(_, _, contract, _, hive, _) inside db.change {
   access.lock_contract returned contract and placements.lock_hive returned hive
 }
 
+// An inspection is judged on its placement and the time as they were read under its contract's
+// lock, so it can't be saved for a hive that was replaced, or a contract that ended, during the
+// wait.
+claim before inspections.record(_, _, contract, placement, _, now) inside db.change {
+  placements.was_read_under_lock(placement, contract)
+    and after access.lock_contract returned _ { Clock.now returned now }
+}
+
+claim never uses access.Inspector.inspections except [inspections.record]
+
 fn add_routes(edit router: http.Router<Text>) {
   accounts.add_routes(edit router)
   apiaries.add_routes(edit router)

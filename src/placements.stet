@@ -65,12 +65,20 @@ pub fn find(edit tx: Tx, party: Party, id: Id<Placements>) -> Placement {
   error.found(tx.find<Placement>(seen_by(party), id))
 }
 
+// The placement is on that contract, and was read once the contract's lock was held.
+pub spec fn was_read_under_lock(placement: Placement, contract: Contract) -> Bool {
+  placement.contract_id == contract.id
+    and access.lock_contract returned contract
+    and after access.lock_contract returned _ { find returned placement }
+}
+
 // Locks a placement's contract. The placement is read again, since it may have been inspected or
 // replaced during the wait.
 pub fn lock(edit tx: Tx, party: Party, id: Id<Placements>) -> (Contract, Placement) {
-  contract_id = find(edit tx, party, id).contract_id
-  contract = access.lock_contract(edit tx, contract_id)
-  (contract, find(edit tx, party, id))
+  contract = access.lock_contract(edit tx, find(edit tx, party, id).contract_id)
+  placement = find(edit tx, party, id)
+  if placement.contract_id != contract.id { panic("a placement stays on its contract") }
+  (contract, placement)
 }
 
 fn list_placements(
