@@ -20,11 +20,18 @@ import ./owed
 import ./placements
 import ./quarantines
 
-// A placement is judged on the contract and the hive as they were read under their locks, in the
-// transaction that saves it.
-claim before placements.record(_, _, contract, _, hive, _) inside db.change {
-  access.lock_contract returned contract and placements.lock_hive returned hive
+// A placement is judged on the contract, the slot, the hive and the time as they were read under
+// their locks, in the transaction that saves it. The contract's lock comes first.
+claim before placements.record(_, _, contract, position, hive, now) inside db.change {
+  access.lock_contract returned contract
+    and placements.was_chosen_under_lock(position, contract)
+    and after access.lock_contract returned _ {
+      placements.lock_hive(contract_id: contract.id) returned hive
+    }
+    and after placements.lock_hive returned _ { Clock.now returned now }
 }
+
+claim never uses access.Beekeeper.placements except [placements.record]
 
 // An inspection is judged on its placement and the time as they were read under its contract's
 // lock, so it can't be saved for a hive that was replaced, or a contract that ended, during the

@@ -137,13 +137,34 @@ fn lock_hive(
   id: Id<Hives>,
   contract_id: Id<Contracts>,
 ) -> LockedHive {
-  claim if succeeds { access.lock_apiary returned _ }
+  // What's known of the hive was read once its own apiary was locked.
+  claim if succeeds {
+    result.id == id and any apiary_of(id: hive_id) returned home {
+      hive_id == id
+        and access.lock_apiary(id: home) returned _
+        and after access.lock_apiary returned _ {
+          read_offered(_, _, id, home, contract_id) returned result.offered
+        }
+    }
+  }
 
-  apiary_id = error.found(tx.find<Home>(keeper.hives(), id)).apiary_id
+  apiary_id = apiary_of(edit tx, keeper, id)
   access.lock_apiary(edit tx, apiary_id)
+  LockedHive { id, offered: read_offered(edit tx, keeper.party(), id, apiary_id, contract_id) }
+}
 
-  party = keeper.party()
-  offered = row.required(tx.one<Offered>("""
+fn apiary_of(edit tx: Tx, keeper: Beekeeper, id: Id<Hives>) -> Id<Apiaries> {
+  error.found(tx.find<Home>(keeper.hives(), id)).apiary_id
+}
+
+fn read_offered(
+  edit tx: Tx,
+  party: Party,
+  id: Id<Hives>,
+  apiary_id: Id<Apiaries>,
+  contract_id: Id<Contracts>,
+) -> Offered {
+  row.required(tx.one<Offered>("""
     select
       exists (
         select 1 from {access.quarantined()} closed where closed.apiary_id = {apiary_id}
@@ -159,11 +180,19 @@ fn lock_hive(
           select 1 from {party.placements()} later where later.replaces_id = placement.id)
       ) as rented_until
     """))
-
-  LockedHive { id, offered }
 }
 
-type Position = next_slot(Int) | in_place_of(Placement)
+pub type Position = next_slot(Int) | in_place_of(Placement)
+
+// The slot follows the contract's last, or is that of one of its hives, as read under its lock.
+pub spec fn was_chosen_under_lock(position: Position, contract: Contract) -> Bool {
+  match position {
+    :next_slot(next) => after access.lock_contract returned _ {
+      any access.filled_slots(_, id) returned filled { id == contract.id and next == filled + 1 }
+    }
+    :in_place_of(weak) => was_read_under_lock(weak, contract)
+  }
+}
 
 // Every placement is saved here, replacements included.
 fn record(
