@@ -43,6 +43,14 @@ claim before inspections.record(_, _, contract, placement, _, now) inside db.cha
 
 claim never uses access.Inspector.inspections except [inspections.record]
 
+// A quarantine is dated and saved under the lock that its apiary's placements take.
+claim before quarantines.record(_, _, apiary, _, now) inside db.change {
+  access.lock_apiary(id: apiary) returned _
+    and after access.lock_apiary returned _ { Clock.now returned now }
+}
+
+claim never uses access.Inspector.quarantines except [quarantines.record, quarantines.lift]
+
 fn add_routes(edit router: http.Router<Text>) {
   accounts.add_routes(edit router)
   apiaries.add_routes(edit router)

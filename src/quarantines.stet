@@ -43,10 +43,21 @@ fn declare(
 ) -> Created<Quarantine> {
   // This waits for any placement that's under way, so that none is saved after the reply.
   access.lock_apiary(edit tx, id)
-  Created(row.required(tx.execute_one<Quarantine>("""
+  Created(record(edit tx, inspector, id, new.reason, Clock.now()))
+}
+
+// Every new quarantine is saved here.
+fn record(
+  edit tx: Tx,
+  inspector: Inspector,
+  id: Id<Apiaries>,
+  reason: Str,
+  now: Moment,
+) -> Quarantine {
+  row.required(tx.execute_one<Quarantine>("""
     insert into {inspector.quarantines()} (apiary_id, reason, declared_by, declared_at)
-    values ({id}, {new.reason}, {inspector.id}, {Clock.now()}) returning *
-    """)))
+    values ({id}, {reason}, {inspector.id}, {now}) returning *
+    """))
 }
 
 fn lift(inspector: Inspector, edit tx: Tx, id: Id<Quarantines>) -> Quarantine {
