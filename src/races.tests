@@ -1,0 +1,117 @@
+// Pairs of requests that depend on the same hive or apiary. A proof shows that the locks are called
+// for, and these show that they work.
+import keys
+import tasks
+import time
+import server/scenarios { Reply, TestClient }
+import ./scenes {
+  Yard, add_yard, created, fake_keys, join, new_contract, refusal, sample, with_server,
+}
+
+with scenarios
+with Keys, keys.KeyChecks = fake_keys()
+
+fn moment_at(reply: Reply, field: Str) -> Moment {
+  time.parse(reply.text_at(field)) else panic("that field is a time")
+}
+
+// Sends request 0 this long before request 1, or after it if `lead` is negative.
+fn race(lead: Duration, send: concurrent fn(Int) -> Reply) -> List<Reply> {
+  tasks.map_index(2, i => {
+    scenarios.wait(max(if i == 0 { -lead } else { lead }, 0ms))
+    send(i)
+  })
+}
+
+// A new yard, whose first hive is on a new contract and has been found weak.
+data Round { yard: Yard, contract: Int, weak: Int }
+
+// Plays a round for each lead, so that each request arrives at every stage of the other. `play` is
+// given the inspector and the grower, and returns whether request 0 came first. That has to happen
+// in some rounds and not in others, or the leads have missed the moment that matters.
+fn at_every_lead(play: fn(Round, Duration, TestClient, TestClient) -> Bool) {
+  with_server(() => {
+    (ann, gus, ida) = (join("ann", :beekeeper), join("gus", :grower), join("ida", :inspector))
+    var wins = List<Bool>()
+    for ms in -60..=60 by 5 {
+      (yard, contract) = (add_yard(ann, "yard {ms}"), new_contract(gus))
+      weak = created(yard.place(contract, yard.hives[0]))
+      _ = created(sample(ida, weak, 1))
+      wins.push(play(Round { yard, contract, weak }, 1ms * ms, ida, gus))
+    }
+
+    expect wins.has(true) and wins.has(false)
+  })
+}
+
+fn placements_on(grower: TestClient, contract: Int) -> Int {
+  grower.get("/contracts/{contract}/placements").int_at("items.size")
+}
+
+test "a replacement that races a quarantine is either before it or refused" {
+  at_every_lead((round, lead, ida, gus) => {
+    // The replacement comes from another apiary than the weak hive did.
+    spares = add_yard(round.yard.keeper, "spares {round.contract}")
+    replies = race(lead, i => {
+      if i == 0 { return spares.replace(round.weak, spares.hives[0]) }
+      ida.post("/apiaries/{spares.apiary}/quarantines", `{"reason":"Mites"}`)
+    })
+
+    declared_at = moment_at(replies[1], "declared_at")
+    is_replaced = replies[0].status() == 201
+    if is_replaced {
+      expect moment_at(replies[0], "placed_at") <= declared_at
+      expect replies[0].json_at("apiary_is_quarantined") == "false"
+    } else {
+      expect refusal(replies[0]) == "apiary_quarantined"
+    }
+
+    expect placements_on(gus, round.contract) == if is_replaced { 2 } else { 1 }
+    is_replaced
+  })
+}
+
+test "a hive that's sent as a replacement and as a placement at once goes to one contract" {
+  at_every_lead((round, lead, _, gus) => {
+    (yard, other) = (round.yard, new_contract(gus))
+    replies = race(lead, i => {
+      if i == 0 {
+        yard.replace(round.weak, yard.hives[1])
+      } else {
+        yard.place(other, yard.hives[1])
+      }
+    })
+
+    winner = if replies[0].status() == 201 { 0 } else { 1 }
+    expect replies[winner].status() == 201 and refusal(replies[1 - winner]) == "hive_in_use"
+    expect placements_on(gus, round.contract) == 2 - winner
+    expect placements_on(gus, other) == winner
+    winner == 0
+  })
+}
+
+test "a weak hive goes to another contract only once its replacement has been saved" {
+  at_every_lead((round, lead, _, gus) => {
+    // These are from different apiaries, so the two requests share no lock.
+    (yard, other) = (round.yard, new_contract(gus))
+    spares = add_yard(yard.keeper, "spares {round.contract}")
+    replies = race(lead, i => {
+      if i == 0 {
+        yard.replace(round.weak, spares.hives[0])
+      } else {
+        yard.place(other, yard.hives[0])
+      }
+    })
+
+    replaced_at = moment_at(replies[0], "placed_at")
+    has_moved = replies[1].status() == 201
+    if has_moved {
+      expect replaced_at <= moment_at(replies[1], "placed_at")
+    } else {
+      expect refusal(replies[1]) == "hive_in_use"
+    }
+
+    expect placements_on(gus, other) == if has_moved { 1 } else { 0 }
+    has_moved
+  })
+}
