@@ -1,4 +1,5 @@
 import keys
+import tasks
 import server/scenarios
 import ./scenes { fake_keys, join, new_apiary, new_quarantine, refusal, with_server }
 
@@ -33,5 +34,16 @@ test "a quarantine is shown to the apiary's beekeeper and to inspectors" {
     for stranger in [join("bo", :beekeeper), join("gus", :grower)] {
       expect stranger.get("/quarantines").int_at("items.size") == 0
     }
+  })
+}
+
+test "of two lifts that are sent at once, one is taken and stays on record" {
+  with_server(() => {
+    inspectors = [join("ida", :inspector), join("ivo", :inspector)]
+    id = new_quarantine(inspectors[0], new_apiary(join("ann", :beekeeper), "Ridge"))
+    replies = tasks.map_index(2, i => inspectors[i].post("/quarantines/{id}/lift", ""))
+    winner = if replies[0].status() == 200 { 0 } else { 1 }
+    expect replies[winner].status() == 200 and refusal(replies[1 - winner]) == "already_lifted"
+    expect inspectors[0].get("/quarantines").json_at("items.0") == replies[winner].body
   })
 }
