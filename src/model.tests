@@ -213,6 +213,23 @@ fn Season.expect_report(self, grower: Int) {
   expect report.int_at("items.size") == listed
 }
 
+fn or_null(number: Int?) -> Text { number.map(it => "{it}") else "null" }
+
+fn Season.expect_placements(self, deal: Int) {
+  listed = @growers[deals[deal].grower].get("/contracts/{@contracts[deal]}/placements")
+  expected = @model.placed.filter(placed => placed.deal == deal)
+  expect listed.int_at("items.size") == expected.size
+  for at, placed in expected {
+    path = "items.{at}"
+    is_quarantined = @model.quarantines.any(quarantine => quarantine.0 == placed.yard)
+    expect listed.int_at("{path}.hive_id") == placed.hive
+    expect listed.json_at("{path}.apiary_is_quarantined") == "{is_quarantined}"
+    expect listed.json_at("{path}.latest_frames") == or_null(placed.seen.last()?.frames)
+    expect listed.json_at("{path}.replaces_id") == or_null(placed.replaces)
+    expect listed.json_at("{path}.replaced_by_id") == or_null(@model.replacement_of(placed)?.id)
+  }
+}
+
 test "the server agrees with the model through a season" {
   set_time_limit(5m)
   seed = each(u64(1), 2, 3, 4, 5, 6)
@@ -233,6 +250,7 @@ test "the server agrees with the model through a season" {
         season.expect_report(rng.below(2))
       }
 
+      for deal in 0..deals.size { season.expect_placements(deal) }
       scenes.pass_days(1)
       season.model.today += 1
     }
