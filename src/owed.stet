@@ -80,15 +80,19 @@ fn load_share(
   contract: Contract,
   today: time.Date,
 ) -> Share {
-  // A contract is priced by its own bands and slots, and the amount is shown under its id.
+  // A contract is priced by its own bands and slots.
   claim before pay.earnings(priced_by, paid_for) {
     contracts.bands_of(id: contract.id) returned priced_by
       and load_slots(id: contract.id) returned paid_for
   }
 
+  // The amount is shown under the contract's id, with the band and the inspections that made it.
   claim if succeeds {
-    result.contract_id == contract.id
-      and any pay.earnings returned earned { result.amount == earned.amount }
+    result.contract_id == contract.id and any pay.earnings returned earned {
+      result.amount == earned.amount
+        and result.band == earned.band
+        and result.inspections == earned.sample
+    }
   }
 
   bands = contracts.bands_of(edit tx, party.bands(), contract.id)
