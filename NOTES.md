@@ -5,6 +5,7 @@
 - **Is a weak hive that isn't replaced still paid?** SPEC.md only says that the average picks the band. So it's paid at the band's rate, and its weakness pulls the average down.
 - **What if none of a beekeeper's hives on a contract is ever sampled?** There's no average, so no band, and nothing is owed. The report says `unsampled`, so that a grower can tell this from weak hives.
 - **Does "owed" leave out what's been paid?** SPEC.md has no payments, so it's all that has been earned.
+- **Is it private how busy others are?** SPEC.md doesn't say so. Ids count up across all accounts, so the gaps show how many hives, placements and inspections others have added, though not whose or what they found.
 
 ## What must always hold
 1. I pay, or am paid, the rate of the band that the average of that beekeeper's sampled hives on that contract reaches, and the inspections shown with an amount are the ones that made it.
@@ -12,7 +13,7 @@
 3. A hive is only replaced if its latest inspection found it below the contract's minimum. It's replaced once at most, and its replacement never is.
 4. No hive comes to my field from a quarantined apiary, not even as a replacement.
 5. A hive that I rent isn't rented to someone else at the same time.
-6. Nobody rewrites a contract's terms, a placement or an inspection afterward.
+6. Nobody rewrites a contract's terms, a placement or an inspection afterward. A quarantine only ends by a lift, and both stay on record.
 7. Nobody acts in my name or outside their role, and only a deal's own parties and inspectors see its hives and their inspections. Only I see what I owe.
 
 ## Other rules

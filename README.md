@@ -68,13 +68,26 @@ curl -s 127.0.0.1:8080/owed -H "Authorization: Bearer $gus"    # Ann is owed 195
 ## What's proved, checked and tested
 
 **Proved,** for whatever rows were read from the database:
-- A beekeeper's amount on a contract is their number of slots times the rate of the highest band that the exact average reaches, or nothing if it reaches none. A slot is a hive with its replacement, if it has one, and gives the average one reading at most. The inspections that are returned with an amount are the ones that were averaged.
-- That amount is never negative. If a contract's rates rise with strength, a higher average never earns less for as many slots. A beekeeper's total is the sum of their contracts' amounts.
-- No route saves a placement or a replacement outside the contract's dates, in a slot beyond its hive count, from a quarantined apiary, or of a hive that's on another contract or has been on this one. None replaces a hive unless it's an original, not yet replaced, whose latest inspection is below the minimum. Those checks refuse nothing else.
-- Each placement and replacement is saved in a transaction that has called for its contract's lock and an apiary's.
+- A beekeeper's amount on a contract is their number of slots times the rate of the highest band that the exact average reaches, or nothing if it reaches none. A slot is a hive with its replacement, if it has one, and gives the average one reading at most.
+- That amount comes from the bands and slots that were fetched for that same contract, and comes with the band and the inspections that made it.
+- It's never negative. If a contract's rates rise with strength, a higher average never earns less for as many slots. A beekeeper's total is the sum of their contracts' amounts.
+- No route saves a placement or a replacement outside the contract's dates, from a quarantined apiary, or of a hive that's on another contract or has been on this one. None fills a slot beyond the contract's hive count. None replaces a hive unless it's an original, not yet replaced, whose latest inspection is below the minimum.
+- No route saves an inspection outside the contract's dates, or of a hive that has been replaced.
+- The checks for those two rules refuse nothing else. That a route then saves the row is only tested.
+- A placement or a replacement is saved in a transaction that has called for its contract's lock, and then for that of the hive's own apiary. The number of filled slots, or the hive that's being replaced, was read after the first. The new hive's quarantines and other contracts, and the time, were read after both.
+- An inspection's placement and its time were read after calling for the contract's lock, in the transaction that saves it. A quarantine is dated and saved after calling for its apiary's.
 
-The SQL that takes those locks, finds those rows and saves the result is only tested. That includes finding a hive's latest inspection, pairing it with its replacement, choosing which contracts go into a total, and passing those rows to the proved functions.
+**Where the proofs stop.** They don't see into SQL, so the statements that take those locks, find those rows and save the result are only tested. That includes finding a hive's apiary and its latest inspection, pairing it with its replacement, and choosing which beekeeper's hives and which contracts go into a total. "No route" means none that uses today's src/access.stet, since a function that's added there could give out another way to write to a table. The time is read before the commit, so an inspection from a contract's last instant can reach `/owed` just after midnight.
 
-**Checked by the database** at every commit, whoever writes: those rules for placements and replacements, and that no hive, contract, band, placement or inspection is edited, and no placement or inspection deleted.
+**Checked on every call:** that the hive which is being replaced or inspected is on the contract that was locked. If it weren't, the request would fail and save nothing.
 
-**Only tested:** who may see and do what, requests that race, and lost replies. The server is also compared with a plain model through random seasons. test/season.py runs two copies of the built program on one database, and slow/largest.sh does so for the largest contract.
+**Checked by the database** at every commit, whoever writes:
+- The rules above for what's saved as a placement, a replacement or an inspection, though not for the locks. It goes by the time in the row, so it wouldn't notice one that another program had backdated.
+- No hive, contract, band, placement or inspection is edited, and no placement or inspection is deleted.
+- A quarantine is never deleted, and the only change to one is a single lift, which says who lifted it and when.
+
+**Only tested:**
+- Who may see and do what. src/privacy.tests also checks that no reply to an outsider, even a refusal, changes with a hive's strength, another grower's rates or a quarantine's reason.
+- Requests that race, and lost replies. src/races.tests races a replacement with a quarantine, and with a placement of either of its hives on another contract.
+- That the whole server agrees with a plain model through random seasons, on contracts with different terms and beekeepers with several apiaries.
+- Two copies of the built program on one database, in test/season.py. slow/largest.sh does the same for the largest contract.
