@@ -22,9 +22,17 @@ PORTS = [int(os.environ["PORT"]), int(os.environ["PORT"]) + 1]
 local = threading.local()
 
 
+def connection_to(port):
+    """A thread can draw one copy for minutes, and the other closes a connection after five."""
+    connection, last_used = vars(local).get(str(port), (None, None))
+    if connection is None or time.monotonic() - last_used > 30:
+        connection = http.client.HTTPConnection("127.0.0.1", port)
+    vars(local)[str(port)] = connection, time.monotonic()
+    return connection
+
+
 def call(token, method, path, body=None, copy=0):
-    port = PORTS[copy % 2]
-    connection = vars(local).setdefault(str(port), http.client.HTTPConnection("127.0.0.1", port))
+    connection = connection_to(PORTS[copy % 2])
     headers = {"authorization": f"Bearer {token}", "content-type": "application/json"}
     connection.request(method, path, None if body is None else json.dumps(body), headers)
     reply = connection.getresponse()
@@ -32,7 +40,6 @@ def call(token, method, path, body=None, copy=0):
 
 
 def get(token, path):
-    vars(local).clear()  # The server closes a connection that has been idle for long.
     began = time.monotonic()
     status, body = call(token, "GET", path)
     assert status == 200, (path, status, body)
