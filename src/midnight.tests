@@ -4,9 +4,9 @@ import keys
 import tasks
 import time
 import server/db
-import server/scenarios { Reply }
+import server/scenarios
 import server/test_db
-import ./scenes { created, fake_keys, join, new_contract, new_yard, sample, with_server }
+import ./scenes { created, fake_keys, join, new_contract, new_yard, sample, terms, with_server }
 
 with scenarios
 with Keys, keys.KeyChecks = fake_keys()
@@ -17,12 +17,13 @@ fn move_to_end_of(day: Str, margin: Duration) {
   scenarios.move_clock(start + 24h - margin - Clock.now())
 }
 
-// Stands for a slow database. An inspection that has been accepted can't be saved until this ends,
-// since its row refers to an account.
-fn hold_up_inspections(delay: Duration) {
+// Stands for a slow database. An inspection or a placement that has been accepted can't be saved
+// until this ends, since its row refers to an account or a hive.
+fn hold_up_writes(delay: Duration) {
   with db.Pool = db.new_pool(), db.Db = test_db.of_scene() {
     db.transaction_no_retry(tx => {
       _ = tx.all<Int>("select id from account for update")
+      _ = tx.all<Int>("select id from hive for update")
       scenarios.wait(delay)
     })
   }
@@ -36,7 +37,7 @@ test "an inspection that's saved after midnight is in the first report that says
 
     move_to_end_of("2027-03-03", 1s)
     tasks.each_index(3, i => match i {
-      0 => hold_up_inspections(2s)
+      0 => hold_up_writes(2s)
       1 => {
         scenarios.wait(500ms)
         _ = created(sample(ida, placed, 1))
@@ -48,5 +49,55 @@ test "an inspection that's saved after midnight is in the first report that says
         expect report.json_at("items.0.amount") == "0.00"
       }
     })
+  })
+}
+
+type Write = placement | inspection
+
+test "no report that says a contract has ended ever changes" {
+  set_time_limit(2m)
+  (write, delay) = (each(Write.all), each(0ms, 400ms))
+  with_server(() => {
+    (ann, bo) = (new_yard("ann"), new_yard("bo"))
+    (gus, ida) = (join("gus", :grower), join("ida", :inspector))
+    var statuses = List<Int>()
+
+    // Each day has a contract of its own, and a write that's sent this long before it ends.
+    for at, lead in [150ms, 60ms, 50ms, 40ms, 30ms, 20ms, 0ms] {
+      day = "2027-03-0{at + 1}"
+      contract = created(gus.post("/contracts", terms(3, day, day)))
+      _ = created(ann.place(contract, ann.hives[0]))
+      placed = created(bo.place(contract, bo.hives[0]))
+      _ = created(sample(ida, placed, 9))
+
+      // The reports are asked for on both sides of midnight, since one takes a while to read.
+      path = "/owed?contract_id={contract}"
+      move_to_end_of(day, 200ms)
+      (_, written, reports) = tasks.all(
+        () => hold_up_writes(delay),
+        () => {
+          scenarios.wait(200ms - lead)
+          match write {
+            :placement => bo.place(contract, bo.hives[1])
+            :inspection => sample(ida, placed, 1)
+          }
+        },
+        () => tasks.map([140ms, 160ms, 180ms, 200ms, 220ms], pause => {
+          scenarios.wait(pause)
+          gus.get(path)
+        }),
+      )
+
+      settled = gus.get(path)
+      expect reports[4].json_at("items.1.contracts.0.has_ended") == "true"
+      for report in reports {
+        if report.contains(`"has_ended":true`) { expect report.body == settled.body }
+      }
+
+      statuses.push(written.status())
+    }
+
+    // Otherwise the leads have missed the moment that matters.
+    expect Set.of(statuses) == Set.of([201, 409])
   })
 }
