@@ -15,6 +15,7 @@
 5. A hive that I rent isn't rented to someone else at the same time.
 6. Nobody rewrites a contract's terms, a placement or an inspection afterward. A quarantine only ends by a lift, and both stay on record.
 7. Nobody acts in my name or outside their role, and only a deal's own parties and inspectors see its hives and their inspections. Only I see what I owe.
+8. Once I'm told that a contract has ended, what I owe on it never changes.
 
 ## Other rules
 - A hive and its replacement share one *slot* of the contract, and a slot gives the average one reading at most: the replacement's latest inspection, or until it has one, the original's. So swapping a weak hive gains nothing until an inspector has seen the new one.
@@ -24,6 +25,6 @@
 - A band is a minimum average and a rate for each hive. The highest band that the exact average reaches applies, and below the lowest nothing is owed. Bands may be sent in any order, and their rates needn't rise.
 - A placement is a delivery, and not a booking, so it's only accepted from a contract's first day through its last, in UTC. Otherwise a hive could be booked ahead of a quarantine and delivered during it.
 - A hive is on its contract through the last day, and is free the day after. It's never placed twice on one contract.
-- Strength is a whole number of frames, and a hive's is that of its latest inspection. Inspections end with the contract, so its amounts are then final.
+- Strength is a whole number of frames, and a hive's is that of its latest inspection. Inspections end with the contract.
 - Only a hive's own beekeeper replaces it, while the contract runs. The weak hive then leaves the field: it can't be inspected there, and may go to another contract. Being a replacement only binds a hive on that one contract.
 - A grower can withdraw a contract until its first hive is placed, which is how a mistake in its terms is put right.

@@ -10,7 +10,7 @@ Postgres 14 or later has to be installed.
     stet run        # serves at http://127.0.0.1:8080, on a development database
     stet release    # builds out/, which runs on the database that DATABASE_URL names
 
-HOST and PORT say where it listens, and HOSTS lists the names that it answers to. Any number of copies can share a database.
+HOST and PORT say where it listens, and HOSTS lists the names that it answers to. Any number of copies can share a database. Each goes by its own clock, so keep those in step.
 
 While it runs on a new database, try this in a shell that has the same ADMIN_TOKEN:
 
@@ -63,6 +63,7 @@ curl -s 127.0.0.1:8080/owed -H "Authorization: Bearer $gus"    # Ann is owed 195
 - A write that a rule refuses gets 409, with a `code` such as `apiary_quarantined` or `is_replacement`. The wrong role gets 403, and someone else's row gets 404.
 - A write that's repeated with the same `Idempotency-Key` header is only done once, apart from a request for a token.
 - A contract has up to 100,000 hives, a hive up to 100 frames, and a rate is up to 1,000,000.00. Amounts have two decimal places, in whatever currency the parties use. Accounts have no quotas, since the admin chooses who gets one.
+- Once `/owed` shows `has_ended` for a contract, its amounts are final.
 - `/owed` is worked out on each request. With 500,000 inspections behind it, it took 3 s and was 63 MB, so a far larger grower should ask by contract.
 
 ## What's proved, checked and tested
@@ -76,8 +77,9 @@ curl -s 127.0.0.1:8080/owed -H "Authorization: Bearer $gus"    # Ann is owed 195
 - The checks for those two rules refuse nothing else. That a route then saves the row is only tested.
 - A placement or a replacement is saved in a transaction that has called for its contract's lock, and then for that of the hive's own apiary. The number of filled slots, or the hive that's being replaced, was read after the first. The new hive's quarantines and other contracts, and the time, were read after both.
 - An inspection's placement and its time were read after calling for the contract's lock, in the transaction that saves it. A quarantine is dated and saved after calling for its apiary's.
+- `/owed` reads its rows after calling to wait for the last writes to any contract that has ended.
 
-**Where the proofs stop.** They don't see into SQL, so the statements that take those locks, find those rows and save the result are only tested. That includes finding a hive's apiary and its latest inspection, pairing it with its replacement, and choosing which beekeeper's hives and which contracts go into a total. "No route" means none that uses today's src/access.stet, since a function that's added there could give out another way to write to a table. The time is read before the commit, so an inspection from a contract's last instant can reach `/owed` just after midnight.
+**Where the proofs stop.** They don't see into SQL, so the statements that take those locks, find those rows and save the result are only tested. That includes finding a hive's apiary and its latest inspection, pairing it with its replacement, and choosing which beekeeper's hives and which contracts go into a total. "No route" means none that uses today's src/access.stet, since a function that's added there could give out another way to write to a table.
 
 **Checked on every call:** that the hive which is being replaced or inspected is on the contract that was locked. If it weren't, the request would fail and save nothing.
 
@@ -89,5 +91,6 @@ curl -s 127.0.0.1:8080/owed -H "Authorization: Bearer $gus"    # Ann is owed 195
 **Only tested:**
 - Who may see and do what. src/privacy.tests also checks that no reply to an outsider, even a refusal, changes with a hive's strength, another grower's rates or a quarantine's reason.
 - Requests that race, and lost replies. src/races.tests races a replacement with a quarantine, and with a placement of either of its hives on another contract.
+- That an ended contract's amounts are final. src/midnight.tests races `/owed` with placements and inspections at midnight.
 - That the whole server agrees with a plain model through random seasons, on contracts with different terms and beekeepers with several apiaries.
 - Two copies of the built program on one database, in test/season.py. slow/largest.sh does the same for the largest contract.

@@ -14,7 +14,7 @@ import ./pay { Average, Band, Earnings, Inspection, Money, Slot }
 
 pub fn add_routes(edit router: http.Router<Text>) {
   // A large grower's report has hundreds of thousands of inspections.
-  router.with(http.Options { cpu: 5s }, group => group.query("GET /owed", list_owed))
+  router.with(http.Options { cpu: 5s }, group => group.read_with_access("GET /owed", list_owed))
 }
 
 type Status = in_band | below_bands | unsampled
@@ -38,9 +38,36 @@ data Owed is json.Json { beekeeper_id: Int, name: Text, amount: Money, contracts
 
 data Filter is http.Query { contract_id: Id<Contracts>? = none }
 
+// A write that was accepted on a contract's last day may still be on its way to the database. Once
+// those have been waited for, what's owed on a contract that has ended is final.
+fn list_owed(grower: Grower, filter: Filter, paging: Paging) -> Page<Owed> {
+  claim before load_page(_, _, _, _, today) { wait_for_last_writes(_, today) returned _ }
+
+  today = time.date(Clock.now())
+  wait_for_last_writes(grower, today)
+  db.snapshot(tx => load_page(edit tx, grower.party(), filter, paging, today))
+}
+
+// A write holds its contract's lock from before it reads the time until it's saved. So any that
+// gets the lock after this is refused as too late.
+fn wait_for_last_writes(grower: Grower, today: time.Date) {
+  ended = grower.contracts().where("ends_on < {today}")
+
+  // This saves nothing, but the library counts a lock as a write.
+  var nothing = ()
+  _ = http.any_write_in_read(edit nothing, _ => {
+    db.transaction(tx => tx.all<Int>("select id from {ended} order by id for share"))
+  })
+}
+
 // A page is of beekeepers, so that each one's amount is whole.
-fn list_owed(grower: Grower, edit tx: Tx, filter: Filter, paging: Paging) -> Page<Owed> {
-  party = grower.party()
+fn load_page(
+  edit tx: Tx,
+  party: Party,
+  filter: Filter,
+  paging: Paging,
+  today: time.Date,
+) -> Page<Owed> {
   var placed = party.placements()
   if filter.contract_id is some(id) { placed = placed.where("contract_id = {id}") }
 
@@ -48,7 +75,7 @@ fn list_owed(grower: Grower, edit tx: Tx, filter: Filter, paging: Paging) -> Pag
   var items = List<Owed>()
   for supplier in suppliers.items {
     theirs = placed.where("beekeeper_id = {supplier.id}")
-    items.push(total(supplier, load_shares(edit tx, party, theirs)))
+    items.push(total(supplier, load_shares(edit tx, party, theirs, today)))
   }
 
   Page { items, next: suppliers.next }
@@ -63,8 +90,12 @@ fn total(supplier: Supplier, take shares: List<Share>) -> Owed {
 }
 
 // `placed` has one beekeeper's placements.
-fn load_shares(edit tx: Tx, party: Party, placed: sql.Rows<Placements>) -> List<Share> {
-  today = time.date(Clock.now())
+fn load_shares(
+  edit tx: Tx,
+  party: Party,
+  placed: sql.Rows<Placements>,
+  today: time.Date,
+) -> List<Share> {
   served = tx.all<Contract>("""
     select * from {party.contracts()}
     where contract.id in (select placement.contract_id from {placed}) order by contract.id
