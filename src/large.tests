@@ -3,9 +3,9 @@
 import keys
 import sql
 import server/db
-import server/scenarios
+import server/scenarios { TestClient }
 import server/test_db
-import ./scenes { created, fake_keys, join, terms, with_server }
+import ./scenes { admin, created, fake_keys, join, terms, with_server }
 
 with scenarios
 with Keys, keys.KeyChecks = fake_keys()
@@ -48,5 +48,38 @@ test "a grower with many beekeepers on many contracts is told what they owe" {
     owed = gus.with_timeout(1m).get("/owed")
     expect owed.status() == 200 and owed.int_at("items.size") == 50
     for at in [0, 49] { expect owed.json_at("items.{at}.amount") == "7500.00" }
+  })
+}
+
+// This asks twice, since the first request may have to connect and to prepare its statements.
+fn time_to_get(client: TestClient, path: Str) -> Duration {
+  _ = client.get(path)
+  began = Clock.now()
+  expect client.get(path).status() == 200
+  Clock.now() - began
+}
+
+test "no list makes more trips to the database for more beekeepers, hives or inspections" {
+  with_server(() => {
+    (gus, ida) = (join("gus", :grower), join("ida", :inspector))
+    for _ in 0..3 { _ = created(gus.post("/contracts", terms(hive_count: 100))) }
+    lists: List<(TestClient, Text)> = [
+      (gus, "/owed"),
+      (gus, "/owed?contract_id=2"),
+      (gus, "/contracts"),
+      (gus, "/contracts/2"),
+      (gus, "/contracts/2/placements"),
+      (gus, "/placements/1/inspections"),
+      (ida, "/apiaries"),
+      (ida, "/contracts/2/placements"),
+      (admin(), "/accounts"),
+    ]
+
+    add_suppliers(1)
+    times = lists.map(((client, path)) => time_to_get(client, path))
+    add_suppliers(40)
+
+    // A trip takes 5 ms, so the margin is far less than one for each beekeeper.
+    for at, (client, path) in lists { expect time_to_get(client, path) < times[at] + 20ms }
   })
 }
