@@ -64,13 +64,13 @@ curl -s 127.0.0.1:8080/owed -H "Authorization: Bearer $gus"    # Ann is owed 195
 - A write that's repeated with the same `Idempotency-Key` header is only done once, apart from a request for a token.
 - A contract has up to 100,000 hives, a hive up to 100 frames, and a rate is up to 1,000,000.00. Amounts have two decimal places, in whatever currency the parties use. Accounts have no quotas, since the admin chooses who gets one.
 - Once `/owed` shows `has_ended` for a contract, its amounts are final.
-- `/owed` is worked out on each request. With 500,000 inspections behind it, it took 3 s and was 63 MB, so a far larger grower should ask by contract.
+- `/owed` is worked out on each request. With 500,000 inspections behind it, it took 3 to 7 s and was 63 MB, and each contract adds 1 or 2 ms. It fails with 507 somewhere between one and two million inspections, and with 504 after 30 s, so a grower of that size should ask by contract.
 
 ## What's proved, checked and tested
 
 **Proved,** for whatever rows were read from the database:
 - A beekeeper's amount on a contract is their number of slots times the rate of the highest band that the exact average reaches, or nothing if it reaches none. A slot is a hive with its replacement, if it has one, and gives the average one reading at most.
-- That amount comes from the bands and slots that were fetched for that same contract, and comes with the band and the inspections that made it.
+- That amount comes from the bands and slots that were fetched for that same contract, and comes with the number of hives, the band and the inspections that made it.
 - It's never negative. If a contract's rates rise with strength, a higher average never earns less for as many slots. A beekeeper's total is the sum of their contracts' amounts.
 - No route saves a placement or a replacement outside the contract's dates, from a quarantined apiary, or of a hive that's on another contract or has been on this one. None fills a slot beyond the contract's hive count. None replaces a hive unless it's an original, not yet replaced, whose latest inspection is below the minimum.
 - No route saves an inspection outside the contract's dates, or of a hive that has been replaced.
@@ -79,7 +79,7 @@ curl -s 127.0.0.1:8080/owed -H "Authorization: Bearer $gus"    # Ann is owed 195
 - An inspection's placement and its time were read after calling for the contract's lock, in the transaction that saves it. A quarantine is dated and saved after calling for its apiary's.
 - `/owed` reads its rows after calling to wait for the last writes to any contract that has ended.
 
-**Where the proofs stop.** They don't see into SQL, so the statements that take those locks, find those rows and save the result are only tested. That includes finding a hive's apiary and its latest inspection, pairing it with its replacement, and choosing which beekeeper's hives and which contracts go into a total. "No route" means none that uses today's src/access.stet, since a function that's added there could give out another way to write to a table.
+**Where the proofs stop.** They don't see into SQL, so the statements that take those locks, find those rows and save the result are only tested. That includes finding a hive's apiary and its latest inspection. Pairing a hive with its replacement, and sorting the slots and the amounts by beekeeper, are only tested too. "No route" means none that uses today's src/access.stet, since a function that's added there could give out another way to write to a table.
 
 **Checked on every call:** that the hive which is being replaced or inspected is on the contract that was locked. If it weren't, the request would fail and save nothing.
 
@@ -92,5 +92,6 @@ curl -s 127.0.0.1:8080/owed -H "Authorization: Bearer $gus"    # Ann is owed 195
 - Who may see and do what. src/privacy.tests also checks that no reply to an outsider, even a refusal, changes with a hive's strength, another grower's rates or a quarantine's reason.
 - Requests that race, and lost replies. src/races.tests races a replacement with a quarantine, and with a placement of either of its hives on another contract.
 - That an ended contract's amounts are final. src/midnight.tests races `/owed` with placements and inspections at midnight.
+- That no list sends a statement for each beekeeper, hive or inspection, in src/large.tests.
 - That the whole server agrees with a plain model through random seasons, on contracts with different terms and beekeepers with several apiaries.
 - Two copies of the built program on one database, in test/season.py. slow/largest.sh does the same for the largest contract.

@@ -72,11 +72,23 @@ fn load_page(
   if filter.contract_id is some(id) { placed = placed.where("contract_id = {id}") }
 
   suppliers = tx.page<Supplier>(access.suppliers_of(placed), "id", paging.page())
-  var items = List<Owed>()
-  for supplier in suppliers.items {
-    theirs = placed.where("beekeeper_id = {supplier.id}")
-    items.push(total(supplier, load_shares(edit tx, party, theirs, today)))
+  listed = placed.where("beekeeper_id = any({suppliers.items.map(supplier => supplier.id)})")
+  served = tx.all<Contract>("""
+    select * from {party.contracts()}
+    where contract.id in (select placement.contract_id from {listed}) order by contract.id
+    """)
+
+  // Reading a contract at a time takes few statements, and holds few rows at once.
+  var shares = Map<Int, List<Share>>()
+  for contract in served {
+    for (beekeeper_id, share) in take load_shares(edit tx, party, listed, contract, today) {
+      shares.get_or_insert(beekeeper_id, []).push(share)
+    }
   }
+
+  items = suppliers.items.map(supplier => {
+    total(supplier, shares.swap_remove(supplier.id) else panic("a supplier has placed a hive"))
+  })
 
   Page { items, next: suppliers.next }
 }
@@ -89,51 +101,53 @@ fn total(supplier: Supplier, take shares: List<Share>) -> Owed {
   Owed { beekeeper_id: supplier.id, name: supplier.name, amount, contracts: shares }
 }
 
-// `placed` has one beekeeper's placements.
+// Returns each beekeeper's id, and their share of this contract.
 fn load_shares(
-  edit tx: Tx,
-  party: Party,
-  placed: sql.Rows<Placements>,
-  today: time.Date,
-) -> List<Share> {
-  served = tx.all<Contract>("""
-    select * from {party.contracts()}
-    where contract.id in (select placement.contract_id from {placed}) order by contract.id
-    """)
-
-  served.map(contract => load_share(edit tx, party, placed, contract, today))
-}
-
-fn load_share(
   edit tx: Tx,
   party: Party,
   placed: sql.Rows<Placements>,
   contract: Contract,
   today: time.Date,
-) -> Share {
-  // A contract is priced by its own bands and slots.
-  claim before pay.earnings(priced_by, paid_for) {
-    contracts.bands_of(id: contract.id) returned priced_by
-      and load_slots(id: contract.id) returned paid_for
-  }
-
-  // The amount is shown under the contract's id, with the band and the inspections that made it.
+) -> List<(Int, Share)> {
+  // Each beekeeper is paid by this contract's bands, for their own slots on it.
   claim if succeeds {
-    result.contract_id == contract.id and any pay.earnings returned earned {
-      result.amount == earned.amount
-        and result.band == earned.band
-        and result.inspections == earned.sample
+    any contracts.bands_of(id: priced) returned its_bands {
+      priced == contract.id and any load_supplies(id: served) returned its_supplies {
+        served == contract.id and are_shares_of(result, contract, its_bands, its_supplies)
+      }
     }
   }
 
   bands = contracts.bands_of(edit tx, party.bands(), contract.id)
-  slots = load_slots(edit tx, party, placed, contract.id)
-  share_of(contract, pay.earnings(bands, slots), today)
+  supplies = load_supplies(edit tx, party, placed, contract.id)
+  supplies.map(supply => {
+    (supply.beekeeper_id, share_of(contract, pay.earnings(bands, supply.slots), today))
+  })
+}
+
+spec fn are_shares_of(
+  shares: [(Int, Share)],
+  contract: Contract,
+  bands: [Band],
+  supplies: [Supply],
+) -> Bool {
+  shares.size == supplies.size and every at in 0..supplies.size {
+    shares[at].0 == supplies[at].beekeeper_id
+      and shows(shares[at].1, contract, pay.earnings(bands, supplies[at].slots))
+  }
+}
+
+// The amount is shown under the contract's id, with the hives, band and inspections that made it.
+spec fn shows(share: Share, contract: Contract, earned: Earnings) -> Bool {
+  share.contract_id == contract.id
+    and share.amount == earned.amount
+    and share.hives == earned.hives
+    and share.band == earned.band
+    and share.inspections == earned.sample
 }
 
 fn share_of(contract: Contract, take earned: Earnings, today: time.Date) -> Share {
-  claim result.amount == old earned.amount and result.band == old earned.band
-  claim result.hives == old earned.hives and result.inspections == old earned.sample
+  claim shows(result, contract, old earned)
 
   Share {
     contract_id: contract.id,
@@ -153,17 +167,23 @@ fn status_of(earned: Earnings) -> Status {
   if earned.band is none { :below_bands } else { :in_band }
 }
 
+// The slots that one beekeeper has filled on one contract.
+data Supply { beekeeper_id: Int, slots: List<Slot> }
+
+data Filled is Row { beekeeper_id: Int, slot: Int }
 data Latest is Row { slot: Int, is_replacement: Bool, inspection: Inspection }
 
-// `theirs` has one beekeeper's placements.
-fn load_slots(
+fn load_supplies(
   edit tx: Tx,
   party: Party,
-  theirs: sql.Rows<Placements>,
+  placements: sql.Rows<Placements>,
   id: Id<Contracts>,
-) -> List<Slot> {
-  placed = theirs.where("contract_id = {id}")
-  numbers = tx.all<Int>("select slot from {placed} where replaces_id is null order by slot")
+) -> List<Supply> {
+  placed = placements.where("contract_id = {id}")
+  filled = tx.all<Filled>(
+    "select beekeeper_id, slot from {placed} where replaces_id is null order by beekeeper_id, slot"
+  )
+
   found = tx.all<Latest>("""
     select placement.slot, placement.replaces_id is not null as is_replacement, placement.hive_id,
       latest.*
@@ -173,7 +193,7 @@ fn load_slots(
     ) latest
     """)
 
-  var slots = Map.of(numbers, number => (number, Slot {}))
+  var slots = Map.of(filled, row => (row.slot, Slot {}))
   for latest in found {
     edit slot = slots.get(latest.slot) else panic("every slot has an original")
     if latest.is_replacement {
@@ -183,5 +203,8 @@ fn load_slots(
     }
   }
 
-  slots.values()
+  filled.chunks_by(row => row.beekeeper_id).map(theirs => Supply {
+    beekeeper_id: theirs[0].beekeeper_id,
+    slots: theirs.map(row => slots[row.slot]),
+  })
 }
