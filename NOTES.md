@@ -5,6 +5,11 @@
 - **Is a weak hive that isn't replaced still paid?** SPEC.md only says that the average picks the band. So it's paid at the band's rate, and its weakness pulls the average down.
 - **What if none of a beekeeper's hives on a contract is ever sampled?** There's no average, so no band, and nothing is owed. The report says `unsampled`, so that a grower can tell this from weak hives.
 - **Does "owed" leave out what's been paid?** SPEC.md has no payments, so it's all that has been earned.
+- **Should hives that arrive after the sample earn its rate?** They do, and a hive that's placed on the last day is paid in full. So a beekeeper who has had one strong hive sampled can fill the rest of a contract with empty boxes just before it ends, and be paid the top rate for all of them. A last day for placing, or a least share of hives to sample, would stop that.
+- **Should a hive have a mark that an inspector vouches for?** A hive is known only by its beekeeper's word. One who registers a quarantined hive again, under another tag and apiary, can place it.
+- **Should a mistaken placement be undone?** It can't be, unless the hive is found weak and replaced. It fills its slot, keeps the grower from withdrawing the contract, and ties up the hive until the last day, however far off that is.
+- **Does "can never be replaced" follow a hive to later contracts?** Here it doesn't: being a replacement only binds a hive on that one contract.
+- **Will other programs write to the database?** It takes their word for a row's time, so one that backdates an inspection or a placement can change what's owed on a contract that has ended.
 - **Is it private how busy others are?** SPEC.md doesn't say so. Ids count up across all accounts, so the gaps show how many hives, placements and inspections others have added, though not whose or what they found.
 
 ## What must always hold
@@ -26,5 +31,5 @@
 - A placement is a delivery, and not a booking, so it's only accepted from a contract's first day through its last, in UTC. Otherwise a hive could be booked ahead of a quarantine and delivered during it.
 - A hive is on its contract through the last day, and is free the day after. It's never placed twice on one contract.
 - Strength is a whole number of frames, and a hive's is that of its latest inspection. Inspections end with the contract.
-- Only a hive's own beekeeper replaces it, while the contract runs. The weak hive then leaves the field: it can't be inspected there, and may go to another contract. Being a replacement only binds a hive on that one contract.
+- Only a hive's own beekeeper replaces it, while the contract runs. The weak hive then leaves the field: it can't be inspected there, and may go to another contract.
 - A grower can withdraw a contract until its first hive is placed, which is how a mistake in its terms is put right.

@@ -40,7 +40,7 @@ curl -s 127.0.0.1:8080/owed -H "Authorization: Bearer $gus"    # Ann is owed 195
 | Route | Who | Body, or what it shows |
 |-|-|-|
 | `POST /accounts` | admin | `name`, and a `role` of `beekeeper`, `grower` or `inspector` |
-| `POST /accounts/:id/token` | admin | Shows a new token once, and ends the last one |
+| `POST /accounts/:id/token` | admin | Shows a new token once, and ends the last one. A request that's under way may still finish |
 | `GET /accounts` | admin | |
 | `POST /apiaries` | beekeeper | `name` |
 | `POST /apiaries/:id/hives` | its beekeeper | `tag` |
@@ -57,7 +57,7 @@ curl -s 127.0.0.1:8080/owed -H "Authorization: Bearer $gus"    # Ann is owed 195
 | `POST /placements/:id/inspections` | inspector | `frames` |
 | `GET /placements/:id/inspections` | its beekeeper and grower, inspectors | All of them, oldest first |
 | `GET /owed` | grower | Each beekeeper's `amount`, and for each contract its hives, average, band, amount and the inspections that count. `?contract_id=` narrows it to one |
-| `GET /healthz` | anyone | |
+| `GET /healthz` | anyone | That the server is up. It doesn't ask the database |
 
 - A list has `items`, and a `next` to send as `?after=` if there are more. `?limit=` is 500 at most.
 - A write that a rule refuses gets 409, with a `code` such as `apiary_quarantined` or `is_replacement`. The wrong role gets 403, and someone else's row gets 404.
