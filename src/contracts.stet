@@ -29,6 +29,7 @@ pub data Contract {
   crop: Text,
   starts_on: Date,
   ends_on: Date,
+  deliver_by: Date,
   hive_count: HiveCount,
   min_frames: Frames,
 }
@@ -63,18 +64,24 @@ data NewContract is Json {
   crop: Name,
   starts_on: Date,
   ends_on: Date,
+  deliver_by: Date? = none,
   hive_count: HiveCount,
   min_frames: Frames,
   bands: NewBands,
-} where starts_on <= ends_on, "can't end before it starts"
+}
+  where starts_on <= ends_on, "can't end before it starts",
+    starts_on <= (deliver_by else ends_on) <= ends_on, "deliver_by has to be one of its days"
 
 data BandRow is Row { contract_id: Id<Contracts>, band: Band }
 
 fn offer(grower: Grower, edit tx: Tx, new: NewContract) -> Created<Details> {
+  deliver_by = new.deliver_by else new.ends_on
   contract = row.required(tx.execute_one<Contract>("""
-    insert into {grower.contracts()} (grower_id, crop, starts_on, ends_on, hive_count, min_frames)
-    values
-      ({grower.id}, {new.crop}, {new.starts_on}, {new.ends_on}, {new.hive_count}, {new.min_frames})
+    insert into {grower.contracts()}
+      (grower_id, crop, starts_on, ends_on, deliver_by, hive_count, min_frames)
+    values (
+      {grower.id}, {new.crop}, {new.starts_on}, {new.ends_on}, {deliver_by}, {new.hive_count},
+      {new.min_frames})
     returning *
     """))
 

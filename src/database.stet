@@ -201,5 +201,20 @@ pub Migrations is db.Schema {
           and new.declared_by = old.declared_by and new.declared_at = old.declared_at
         """,
     ),
+
+    // A contract that was saved without a `deliver_by` takes hives through its last day. The rule
+    // against edits is off while that's filled in. An older build can't save a contract after this.
+    db_rules.drop("contract_is_final"),
+    db.step(
+      "add_contract_deliver_by",
+      """
+        alter table contract add column deliver_by date;
+        update contract set deliver_by = ends_on;
+        alter table contract
+          alter column deliver_by set not null,
+          add constraint delivery_is_within_dates check (deliver_by between starts_on and ends_on)
+        """,
+    ).block_rollback(),
+    db_rules.on_update("contract_terms_are_final", "contract", "false"),
   ]
 }

@@ -121,7 +121,8 @@ test "the database refuses to rewrite what an amount rests on" {
     _ = created(ann.place(contract, ann.hives[1]))
 
     expect_refused("hive_is_final", "update hive set tag = tag || '!'")
-    expect_refused("contract_is_final", "update contract set min_frames = 9")
+    expect_refused("contract_terms_are_final", "update contract set min_frames = 9")
+    expect_refused("contract_terms_are_final", "update contract set deliver_by = starts_on")
     expect_refused("band_is_final", "update band set rate = 1")
     expect_refused("band_lasts_as_long_as_contract", "delete from band where min_frames = 8")
     expect_refused("bands_come_before_hives", "insert into band values ({contract}, 9, 1)")

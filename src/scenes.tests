@@ -2,6 +2,7 @@
 // and clock. The clock starts on 2027-03-01.
 import json
 import keys { FakeKeys }
+import time
 import server/db { Schema }
 import server/scenarios { Reply, TestClient, as_user, day, kill, start, wait }
 import server/test_db
@@ -64,11 +65,19 @@ pub fn terms(
   ends_on: Str = "2027-03-03",
   bands: Str = usual_bands,
   min_frames: Int = 4,
+  deliver_by: Str? = none,
 ) -> Text {
+  delivery = if deliver_by is some(last_day) { "\"deliver_by\":\"{last_day}\"," } else { "" }
   """
-    \{"crop":"Almonds","starts_on":"{starts_on}","ends_on":"{ends_on}",
+    \{"crop":"Almonds","starts_on":"{starts_on}","ends_on":"{ends_on}",{delivery}
     "hive_count":{hive_count},"min_frames":{min_frames},"bands":{bands}}
     """
+}
+
+// A contract from 1 February to 15 March, which pays 150.00 from 4 frames and 195.50 from 8.
+pub fn spring_terms(hive_count: Int, deliver_by: Str? = none) -> Text {
+  bands = `[{"min_frames":4,"rate":150},{"min_frames":8,"rate":195.50}]`
+  terms(hive_count, "2027-02-01", "2027-03-15", bands, deliver_by: deliver_by)
 }
 
 pub fn new_contract(grower: TestClient, hive_count: Int = 3) -> Int {
@@ -98,6 +107,12 @@ pub fn pass_days(days: Int) {
   kill()
   wait(day * days)
   start([])
+}
+
+// Sets the server's clock, forward or back, to a UTC time such as "2027-02-05T12:00:00".
+pub fn set_clock(to: Str) {
+  moment = time.parse("{to}Z") else panic("that's a time")
+  scenarios.move_clock(moment - Clock.now())
 }
 
 pub fn sample(inspector: TestClient, placement: Int, frames: Int) -> Reply {
