@@ -216,5 +216,14 @@ pub Migrations is db.Schema {
         """,
     ).block_rollback(),
     db_rules.on_update("contract_terms_are_final", "contract", "false"),
+    db_rules.on_insert(
+      "new_slot_is_filled_in_time",
+      "placement",
+      """
+        new.replaces_id is not null
+          or (new.placed_at at time zone 'UTC')::date
+            <= (select deliver_by from contract where id = new.contract_id)
+        """,
+    ),
   ]
 }

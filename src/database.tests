@@ -66,6 +66,20 @@ test "the database refuses a placement that breaks a rule" {
   })
 }
 
+test "the database takes a replacement after deliver_by, but no new slot" {
+  with_server(() => {
+    (ann, gus, ida) = (new_yard("ann"), join("gus", :grower), join("ida", :inspector))
+    contract = created(gus.post("/contracts", scenes.terms(deliver_by: "2027-03-01")))
+    weak = created(ann.place(contract, ann.hives[0]))
+    _ = created(sample(ida, weak, 1))
+    expect_refused("delivery_is_within_dates", "update contract set deliver_by = ends_on + 1")
+
+    scenes.pass_days(1)
+    expect_refused("new_slot_is_filled_in_time", placement(contract, 2, ann.hives[1]))
+    send(placement(contract, 1, ann.hives[1], weak))
+  })
+}
+
 fn inspection(placed: Int, at: Str = "2027-03-01T12:00:00Z") -> sql.Statement {
   """
     insert into inspection (placement_id, inspector_id, frames, inspected_at)

@@ -13,6 +13,7 @@ with Keys, keys.KeyChecks = fake_keys()
 data Deal {
   grower: Int,
   days: (Int, Int),
+  deliver_by: Int? = none,
   hive_count: Int,
   min_frames: Int,
   bands: List<(Int, Int)>,
@@ -25,11 +26,19 @@ const deals: List<Deal> = [
   Deal {
     grower: 0,
     days: (1, 3),
+    deliver_by: 2,
     hive_count: 4,
     min_frames: 7,
     bands: [(0, 1), (4, 900), (6, 75)],
   },
-  Deal { grower: 1, days: (0, 2), hive_count: 2, min_frames: 2, bands: [(3, 9_999), (8, 14_000)] },
+  Deal {
+    grower: 1,
+    days: (0, 2),
+    deliver_by: 0,
+    hive_count: 2,
+    min_frames: 2,
+    bands: [(3, 9_999), (8, 14_000)],
+  },
   Deal { grower: 1, days: (2, 3), hive_count: 4, min_frames: 5, bands: [(5, 10_050), (7, 20_000)] },
 ]
 
@@ -52,6 +61,11 @@ type Rules = List<(Text, Bool)>
 
 fn Model.date_rules(self, deal: Int) -> Rules {
   [("not_started", @today < deals[deal].days.0), ("ended", @has_ended(deal))]
+}
+
+// The first of `ordered` that's broken has to be the answer. If none is, any of `others` may be.
+fn first_of(ordered: Rules, others: Rules = []) -> Rules {
+  if ordered.first_where(rule => rule.1) is some(broken) { [broken] } else { others }
 }
 
 fn Model.supply_rules(self, deal: Int, yard: Int, hive: Int) -> Rules {
@@ -99,12 +113,15 @@ data Season {
   model: Model = Model {},
 }
 
+fn date_of(day: Int) -> Text { "2027-03-0{day + 1}" }
+
 fn new_season() -> Season {
   growers: List<TestClient> = [join("gus", :grower), join("gil", :grower)]
   contracts = deals.map(deal => {
-    (starts_on, ends_on) = ("2027-03-0{deal.days.0 + 1}", "2027-03-0{deal.days.1 + 1}")
+    (starts_on, ends_on) = (date_of(deal.days.0), date_of(deal.days.1))
+    deliver_by = deal.deliver_by.map(date_of)
     bands = deal.bands.map(band_json).join(",")
-    body = terms(deal.hive_count, starts_on, ends_on, "[{bands}]", deal.min_frames)
+    body = terms(deal.hive_count, starts_on, ends_on, "[{bands}]", deal.min_frames, deliver_by)
     created(growers[deal.grower].post("/contracts", body))
   })
 
@@ -124,8 +141,11 @@ fn outcome(reply: Reply, rules: Rules) -> Int? {
 fn Season.place(edit self, deal: Int, yard: Int, pick: Int) {
   hive = @yards[yard].hives[pick]
   filled = @model.placed.count(other => other.deal == deal and other.replaces is none)
-  rules =
-    @model.supply_rules(deal, yard, hive) + [("contract_full", filled >= deals[deal].hive_count)]
+  is_closed = deals[deal].deliver_by is some(last_day) and @model.today > last_day
+  rules = first_of(
+    @model.date_rules(deal) + [("delivery_closed", is_closed)],
+    @model.supply_rules(deal, yard, hive) + [("contract_full", filled >= deals[deal].hive_count)],
+  )
 
   id = outcome(@yards[yard].place(@contracts[deal], hive), rules) else return
   @model.placed.push(Placed { id, deal, yard, hive, replaces: none })

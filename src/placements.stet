@@ -206,6 +206,7 @@ fn record(
   proved require rules.is_running(contract, time.date(now))
   proved require rules.is_available(hive.offered, time.date(now))
   proved require if position is :next_slot(next) { next <= contract.hive_count }
+  proved require if position is :next_slot(_) { time.date(now) <= contract.deliver_by }
   proved require if position is :in_place_of(weak) { rules.is_replaceable(contract, weak) }
 
   (slot, replaces_id): (Int, Id<Placements>?) = match position {

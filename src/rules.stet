@@ -10,6 +10,7 @@ import ./placements { Placement }
 pub table Refusal    | message: error.Sentence {
   not_started        | "That contract hasn't started."
   ended              | "That contract has ended."
+  delivery_closed    | "That contract's last day for deliveries has passed."
   contract_full      | "That contract has all of its hives."
   apiary_quarantined | "That hive's apiary is under quarantine."
   hive_already_used  | "That hive has already been placed on this contract."
@@ -57,10 +58,14 @@ pub fn placement_refusal(
 ) -> Refusal? {
   claim (result is none)
     == (is_running(contract, today)
+      and today <= contract.deliver_by
       and is_available(hive, today)
       and filled_slots < contract.hive_count)
+  claim (result == some(:delivery_closed))
+    == (is_running(contract, today) and today > contract.deliver_by)
 
   if date_refusal(contract, today) is some(refusal) { return refusal }
+  if today > contract.deliver_by { return :delivery_closed }
   if hive_refusal(hive, today) is some(refusal) { return refusal }
   if filled_slots >= contract.hive_count { return :contract_full }
   none
@@ -81,7 +86,7 @@ pub spec fn is_replaceable(contract: Contract, placed: Placement) -> Bool {
     and frames < contract.min_frames
 }
 
-// A full contract may have a replacement, since that fills no new slot.
+// A replacement fills no new slot, so a contract may have one when it's full or past `deliver_by`.
 pub fn replacement_refusal(
   contract: Contract,
   placed: Placement,
