@@ -225,5 +225,69 @@ pub Migrations is db.Schema {
             <= (select deliver_by from contract where id = new.contract_id)
         """,
     ),
+
+    // A cancelled placement is kept, but holds neither its slot nor its hive. An older build would
+    // have the grower pay for it.
+    db.step(
+      "add_placement_cancelled_at",
+      """
+        alter table placement
+          add column cancelled_at timestamptz,
+          add constraint replacement_is_not_cancelled
+            check (cancelled_at is null or replaces_id is null),
+          add constraint cancelled_within_a_day
+            check (cancelled_at < placed_at + interval '24 hours'),
+          drop constraint hive_serves_once;
+        create unique index hive_serves_once
+          on placement (hive_id, contract_id) where cancelled_at is null;
+        drop index one_replacement_in_slot;
+        create unique index one_replacement_in_slot
+          on placement (contract_id, slot, (replaces_id is null)) where cancelled_at is null;
+        create index placement_by_hive on placement (hive_id);
+        create index cancelled_by_slot
+          on placement (contract_id, slot) where cancelled_at is not null
+        """,
+    ).block_rollback(),
+    db_rules.on_update(
+      "placement_is_only_cancelled",
+      "placement",
+      """
+        old.cancelled_at is null and new.cancelled_at is not null
+          and new.id = old.id and new.contract_id = old.contract_id and new.slot = old.slot
+          and new.beekeeper_id = old.beekeeper_id and new.hive_id = old.hive_id
+          and new.placed_at = old.placed_at
+          and new.replaces_id is not distinct from old.replaces_id
+        """,
+    ),
+    db_rules.drop("placement_is_final"),
+    db_rules.on_update(
+      "cancelled_before_contract_ends",
+      "placement",
+      """
+        new.cancelled_at is null
+          or (new.cancelled_at at time zone 'UTC')::date
+            <= (select ends_on from contract where id = new.contract_id)
+        """,
+    ),
+    db_rules.always(
+      "cancelled_hive_has_no_inspection",
+      "placement",
+      """
+        cancelled_at is null
+          or not exists (select 1 from inspection where placement_id = placement.id)
+        """,
+    ),
+    db_rules.on_insert(
+      "hive_is_in_one_field_at_a_time",
+      "placement",
+      """
+        not exists (
+          select 1 from placement other join contract on contract.id = other.contract_id
+          where other.hive_id = new.hive_id and other.id <> new.id and other.cancelled_at is null
+            and contract.ends_on >= (new.placed_at at time zone 'UTC')::date
+            and not exists (select 1 from placement later where later.replaces_id = other.id))
+        """,
+    ),
+    db_rules.drop("hive_is_in_one_field"),
   ]
 }

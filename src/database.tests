@@ -43,7 +43,7 @@ test "the database refuses a placement that breaks a rule" {
     spare = ann.hives[2]
     expect_refused("one_replacement_in_slot", placement(contract, 1, spare))
     expect_refused("placement_fits_contract", placement(contract, 3, spare))
-    expect_refused("hive_is_in_one_field", placement(other, 1, ann.hives[0]))
+    expect_refused("hive_is_in_one_field_at_a_time", placement(other, 1, ann.hives[0]))
     expect_refused("only_weak_hive_is_replaced", placement(contract, 1, spare, first))
     _ = created(sample(ida, first, 4))
     expect_refused("only_weak_hive_is_replaced", placement(contract, 1, spare, first))
@@ -140,7 +140,7 @@ test "the database refuses to rewrite what an amount rests on" {
     expect_refused("band_is_final", "update band set rate = 1")
     expect_refused("band_lasts_as_long_as_contract", "delete from band where min_frames = 8")
     expect_refused("bands_come_before_hives", "insert into band values ({contract}, 9, 1)")
-    expect_refused("placement_is_final", "update placement set slot = 3 where slot = 2")
+    expect_refused("placement_is_only_cancelled", "update placement set slot = 3 where slot = 2")
     expect_refused("placement_is_kept", "delete from placement where slot = 2")
     expect_refused("inspection_is_final", "update inspection set frames = 1")
     expect_refused("inspection_is_kept", "delete from inspection")
@@ -180,5 +180,83 @@ test "the database lets a quarantine be lifted once, and never deleted, moved or
     expect_refused(rule, "update quarantine set lifted_at = declared_at")
     expect_refused(rule, "update quarantine set lifted_by = null, lifted_at = null")
     expect_refused("quarantine_is_kept", "delete from quarantine")
+  })
+}
+
+fn cancellation(placed: Int, after: Duration = 1s) -> sql.Statement {
+  "update placement set cancelled_at = placed_at + {after} where id = {placed}"
+}
+
+test "the database lets a placement be cancelled once, which frees its slot and its hive" {
+  with_server(() => {
+    (ann, bo, gus) = (new_yard("ann"), new_yard("bo"), join("gus", :grower))
+    (contract, other) = (new_contract(gus), new_contract(gus))
+    placed = created(ann.place(contract, ann.hives[0]))
+
+    rule = "placement_is_only_cancelled"
+    changes: List<sql.Fragment<Change>> = [
+      "id = id + 1",
+      "contract_id = {other}",
+      "slot = 2",
+      "hive_id = {ann.hives[1]}",
+      "beekeeper_id = 2, hive_id = {bo.hives[0]}",
+      "placed_at = placed_at + interval '1 hour'",
+    ]
+
+    for change in changes {
+      expect_refused(rule, "update placement set {change}")
+      expect_refused(rule, "update placement set {change}, cancelled_at = now()")
+    }
+
+    path = "/contracts/{contract}/placements"
+    expect gus.get(path).json_at("items.0.cancelled_at") == "null"
+    send(cancellation(placed))
+    expect gus.get(path).text_at("items.0.cancelled_at").starts_with("2027-03-01T")
+    expect_refused(rule, cancellation(placed, 2s))
+    expect_refused(rule, "update placement set cancelled_at = null")
+    expect_refused("placement_is_kept", "delete from placement")
+
+    send(placement(contract, 1, ann.hives[0]))
+    expect_refused("one_replacement_in_slot", placement(contract, 1, ann.hives[1]))
+    expect_refused("hive_serves_once", placement(contract, 2, ann.hives[0]))
+    expect_refused("hive_is_in_one_field_at_a_time", placement(other, 1, ann.hives[0]))
+  })
+}
+
+test "the database refuses a cancellation that breaks a rule" {
+  with_server(() => {
+    (ann, gus, ida) = (new_yard("ann"), join("gus", :grower), join("ida", :inspector))
+    contract = new_contract(gus)
+    weak = created(ann.place(contract, ann.hives[0]))
+    _ = created(sample(ida, weak, 1))
+    expect_refused("cancelled_hive_has_no_inspection", cancellation(weak))
+    replacement = created(ann.replace(weak, ann.hives[1]))
+    expect_refused("replacement_is_not_cancelled", cancellation(replacement))
+
+    mistake = created(ann.place(contract, ann.hives[2]))
+    expect_refused("cancelled_within_a_day", cancellation(mistake, 24h))
+    send(cancellation(mistake, 24h - 1us))
+    expect_refused("cancelled_hive_has_no_inspection", inspection(mistake))
+    expect_refused("only_weak_hive_is_replaced", placement(contract, 2, ann.hives[3], mistake))
+
+    scenes.set_clock("2027-03-03T23:00:00")
+    last = created(ann.place(contract, ann.hives[3]))
+    expect_refused("cancelled_before_contract_ends", cancellation(last, 1h))
+    send(cancellation(last, 59m))
+  })
+}
+
+test "the database takes one of a cancellation and an inspection, even without the lock" {
+  with_server(() => {
+    (ann, _) = (new_yard("ann"), join("ida", :inspector))
+    placed = created(ann.place(new_contract(join("gus", :grower)), ann.hives[0]))
+    var statements = [inspection(placed), cancellation(placed)]
+    if each(false, true) { statements.reverse() }
+    refusals = simulate(only: [], () => tasks.map_index(2, i => {
+      send(statements[i]) catch e { return "{e.detail()}" }
+      ""
+    })).sorted()
+
+    expect refusals[0] == "" and refusals[1].contains("cancelled_hive_has_no_inspection")
   })
 }

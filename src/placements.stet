@@ -31,6 +31,7 @@ pub data Placement is Row {
   apiary_id: Id<Apiaries>,
   apiary_is_quarantined: Bool,
   placed_at: Moment,
+  cancelled_at: Moment?,
   latest_frames: Frames?,
   replaces_id: Id<Placements>?,
   replaced_by_id: Id<Placements>?,
@@ -44,7 +45,7 @@ fn seen_by(party: Party) -> sql.Rows<Placement> {
   """
     select placement.id, placement.contract_id, placement.slot, placement.beekeeper_id,
       placement.hive_id, hive.tag as hive_tag, hive.apiary_id, placement.placed_at,
-      placement.replaces_id,
+      placement.cancelled_at, placement.replaces_id,
       exists (
         select 1 from {access.quarantined()} closed where closed.apiary_id = hive.apiary_id
       ) as apiary_is_quarantined,
