@@ -219,7 +219,8 @@ pub fn Grower.contracts(self) -> sql.Writable<Contracts, sql.Everyone> {
   Contracts.rows().restrict_to("grower_id = {@id}")
 }
 
-// Whatever adds a placement or an inspection takes this lock first, before any apiary's.
+// Whatever adds or cancels a placement, or adds an inspection, takes this lock first, before any
+// apiary's.
 pub fn lock_contract(edit tx: Tx, id: Id<Contracts>) -> Contract {
   error.found(tx.find_for_update<Contract>(Contracts.rows(), id))
 }
@@ -238,7 +239,11 @@ pub fn Grower.bands(self) -> sql.Writable<Bands, sql.Everyone> {
 // ## Placements
 
 pub type Placements {}
-Placements is tables.Shared { name = "placement" }
+
+Placements is tables.Shared {
+  name = "placement"
+  fixed = ["contract_id", "slot", "beekeeper_id", "hive_id", "placed_at", "replaces_id"]
+}
 
 pub Placements is row_ids.Table {
   Key = Int
@@ -257,11 +262,41 @@ pub fn Beekeeper.placements(self) -> sql.Writable<Placements, sql.Everyone> {
   Placements.rows().restrict_to("beekeeper_id = {@id}")
 }
 
-// This counts every beekeeper's slots. They're filled in order from 1, and never emptied.
+// The next two cover every beekeeper's slots. Those are filled from 1 up, and only a cancellation
+// empties one, so neither has to read all of a large contract's placements.
 pub fn filled_slots(edit tx: Tx, id: Id<Contracts>) -> Int {
-  row.required(
-    tx.one<Int>("select coalesce(max(slot), 0) from {Placements.rows()} where contract_id = {id}")
-  )
+  row.required(tx.one<Int>("""
+    select highest.slot
+      - (select count(distinct slot) from {emptied_slots(id)} gap where gap.slot < highest.slot)
+    from {highest_filled_slot(id)} highest
+    """))
+}
+
+// This is past the contract's hive count if the contract is full.
+pub fn lowest_free_slot(edit tx: Tx, id: Id<Contracts>) -> Int {
+  row.required(tx.one<Int>("""
+    select coalesce((select min(slot) from {emptied_slots(id)} gap), highest.slot + 1)
+    from {highest_filled_slot(id)} highest
+    """))
+}
+
+data SlotNumber is Row { slot: Int }
+
+fn highest_filled_slot(id: Id<Contracts>) -> sql.Rows<SlotNumber> {
+  """
+    select coalesce(max(slot), 0) as slot from {Placements.rows()}
+    where contract_id = {id} and cancelled_at is null
+    """
+}
+
+// Those that a cancellation has emptied, and that haven't been filled again.
+fn emptied_slots(id: Id<Contracts>) -> sql.Rows<SlotNumber> {
+  """
+    select gone.slot from {Placements.rows()} gone
+    where gone.contract_id = {id} and gone.cancelled_at is not null and not exists (
+      select 1 from {Placements.rows()} kept
+      where kept.contract_id = {id} and kept.slot = gone.slot and kept.cancelled_at is null)
+    """
 }
 
 // ## Inspections

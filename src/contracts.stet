@@ -94,8 +94,11 @@ fn offer(grower: Grower, edit tx: Tx, new: NewContract) -> Created<Details> {
 fn withdraw(grower: Grower, edit tx: Tx, id: Id<Contracts>) {
   // This is the lock that a placement takes, so no hive can arrive in between.
   contract = error.found(tx.find_for_update<Contract>(grower.contracts(), id))
-  if access.filled_slots(edit tx, id) > 0 {
-    fail error.conflict("That contract has hives on it.", code: "has_placements")
+
+  // A cancelled placement counts too, since its record has to stay.
+  placed = grower.party().placements().where("contract_id = {id}")
+  if tx.one<Int>("select id from {placed} limit 1") is not none {
+    fail error.conflict("That contract has had hives on it.", code: "has_placements")
   }
 
   tx.delete(grower.contracts(), contract)

@@ -65,6 +65,7 @@ fn record(
 ) -> Inspection {
   proved require rules.is_running(contract, time.date(now))
   proved require placement.replaced_by_id is none
+  proved require placement.cancelled_at is none
 
   added = row.required(tx.execute_one<Int>("""
     insert into {inspector.inspections()} (placement_id, inspector_id, frames, inspected_at)

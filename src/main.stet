@@ -31,7 +31,18 @@ claim before placements.record(_, _, contract, position, hive, now) inside db.ch
     and after placements.lock_hive returned _ { Clock.now returned now }
 }
 
-claim never uses access.Beekeeper.placements except [placements.record]
+// A cancellation is judged on its placement and the time as they were read under its contract's
+// lock, so it can't be saved for a hive that was inspected, or a contract that ended, during the
+// wait.
+claim before placements.record_cancellation(_, _, contract, placement, now) inside db.change {
+  placements.was_read_under_lock(placement, contract)
+    and after access.lock_contract returned _ { Clock.now returned now }
+}
+
+claim never uses access.Beekeeper.placements except [
+  placements.record,
+  placements.record_cancellation,
+]
 
 // An inspection is judged on its placement and the time as they were read under its contract's
 // lock, so it can't be saved for a hive that was replaced, or a contract that ended, during the

@@ -76,6 +76,10 @@ fn set_up(name: Str) -> Customer {
   weak = created(yard.place(contract, yard.hives[0]))
   _ = created(sample(inspector, weak, 1))
   _ = created(yard.replace(weak, yard.hives[1]))
+  _ = yard.cancel(created(yard.place(contract, yard.hives[2])))
+
+  // This one is left weak, so that the search has a hive to replace.
+  _ = created(sample(inspector, created(yard.place(contract, yard.hives[3])), 1))
   _ = inspector.post("/quarantines/{new_quarantine(inspector, yard.apiary)}/lift", "")
   _ = grower.delete("/contracts/{new_contract(grower)}")
   Customer {

@@ -68,7 +68,7 @@ fn load_page(
   paging: Paging,
   today: time.Date,
 ) -> Page<Owed> {
-  var placed = party.placements()
+  var placed = party.placements().where("cancelled_at is null")
   if filter.contract_id is some(id) { placed = placed.where("contract_id = {id}") }
 
   suppliers = tx.page<Supplier>(access.suppliers_of(placed), "id", paging.page())

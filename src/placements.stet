@@ -1,5 +1,5 @@
-// Beekeepers place hives on contracts, and replace weak ones. A write locks the contract and then
-// the hive's apiary, so what it has read is still true when it commits.
+// Beekeepers place hives on contracts, replace weak ones, and cancel mistakes. A write locks the
+// contract and then any new hive's apiary, so what it has read is still true when it commits.
 import error
 import json
 import sql { Row }
@@ -19,6 +19,7 @@ pub fn add_routes(edit router: http.Router<Text>) {
   router.query("GET /contracts/:id/placements", list_placements)
   router.change("POST /contracts/:id/placements", place)
   router.change("POST /placements/:id/replacement", replace_hive)
+  router.change("POST /placements/:id/cancel", cancel)
 }
 
 pub data Placement is Row {
@@ -73,8 +74,8 @@ pub spec fn was_read_under_lock(placement: Placement, contract: Contract) -> Boo
     and after access.lock_contract returned _ { find returned placement }
 }
 
-// Locks a placement's contract. The placement is read again, since it may have been inspected or
-// replaced during the wait.
+// Locks a placement's contract. The placement is read again, since it may have been inspected,
+// replaced or cancelled during the wait.
 pub fn lock(edit tx: Tx, party: Party, id: Id<Placements>) -> (Contract, Placement) {
   contract = access.lock_contract(edit tx, find(edit tx, party, id).contract_id)
   placement = find(edit tx, party, id)
@@ -102,14 +103,13 @@ fn place(
 ) -> Created<Placement> {
   contract = access.lock_contract(edit tx, id)
   hive = lock_hive(edit tx, keeper, new.hive_id, contract.id)
-  filled_slots = access.filled_slots(edit tx, contract.id)
+  slot = access.lowest_free_slot(edit tx, contract.id)
   now = Clock.now()
-  if rules.placement_refusal(contract, filled_slots, hive.offered, time.date(now))
-      is some(refusal) {
+  if rules.placement_refusal(contract, slot, hive.offered, time.date(now)) is some(refusal) {
     fail refusal.to_error()
   }
 
-  Created(record(edit tx, keeper, contract, :next_slot(filled_slots + 1), hive, now))
+  Created(record(edit tx, keeper, contract, :next_slot(slot), hive, now))
 }
 
 fn replace_hive(
@@ -126,6 +126,15 @@ fn replace_hive(
   }
 
   Created(record(edit tx, keeper, contract, :in_place_of(weak), hive, now))
+}
+
+// This needs no apiary's lock, since it only frees a hive.
+fn cancel(keeper: Beekeeper, edit tx: Tx, id: Id<Placements>) -> Placement {
+  (contract, mistake) = lock(edit tx, keeper.party(), id)
+  now = Clock.now()
+  if rules.cancellation_refusal(contract, mistake, now) is some(refusal) { fail refusal.to_error() }
+
+  record_cancellation(edit tx, keeper, contract, mistake, now)
 }
 
 data Home is Row { id: Id<Hives>, apiary_id: Id<Apiaries> }
@@ -165,18 +174,19 @@ fn read_offered(
   apiary_id: Id<Apiaries>,
   contract_id: Id<Contracts>,
 ) -> Offered {
+  standing = party.placements().where("cancelled_at is null")
   row.required(tx.one<Offered>("""
     select
       exists (
         select 1 from {access.quarantined()} closed where closed.apiary_id = {apiary_id}
       ) as is_quarantined,
       exists (
-        select 1 from {party.placements()}
+        select 1 from {standing}
         where placement.hive_id = {id} and placement.contract_id = {contract_id}
       ) as was_on_contract,
       (
         select max(contract.ends_on)
-        from {party.placements()} join {party.contracts()} on contract.id = placement.contract_id
+        from {standing} join {party.contracts()} on contract.id = placement.contract_id
         where placement.hive_id = {id} and not exists (
           select 1 from {party.placements()} later where later.replaces_id = placement.id)
       ) as rented_until
@@ -185,17 +195,17 @@ fn read_offered(
 
 pub type Position = next_slot(Int) | in_place_of(Placement)
 
-// The slot follows the contract's last, or is that of one of its hives, as read under its lock.
+// The slot is the contract's lowest free one, or that of one of its hives, as read under its lock.
 pub spec fn was_chosen_under_lock(position: Position, contract: Contract) -> Bool {
   match position {
     :next_slot(next) => after access.lock_contract returned _ {
-      any access.filled_slots(_, id) returned filled { id == contract.id and next == filled + 1 }
+      access.lowest_free_slot(id: contract.id) returned next
     }
     :in_place_of(weak) => was_read_under_lock(weak, contract)
   }
 }
 
-// Every placement is saved here, replacements included.
+// Every new placement is saved here, replacements included.
 fn record(
   edit tx: Tx,
   keeper: Beekeeper,
@@ -222,4 +232,21 @@ fn record(
     """))
 
   row.required(tx.find<Placement>(seen_by(keeper.party()), id))
+}
+
+// Every cancellation is saved here.
+fn record_cancellation(
+  edit tx: Tx,
+  keeper: Beekeeper,
+  contract: Contract,
+  mistake: Placement,
+  now: Moment,
+) -> Placement {
+  proved require rules.is_cancellable(contract, mistake, now)
+
+  // Whatever that rule comes to allow, a grower keeps each inspected hive and each final amount.
+  proved require mistake.latest_frames is none and time.date(now) <= contract.ends_on
+
+  tx.must_change("update {keeper.placements()} set cancelled_at = {now} where id = {mistake.id}")
+  find(edit tx, keeper.party(), mistake.id)
 }

@@ -26,6 +26,8 @@ test "a hive's strength is hidden from other growers, and other beekeepers on it
     )
 
     expect bo.replace(placed, bo.hives[1]).status() == 404
+    expect bo.cancel(placed).status() == 404
+    expect gil.post("/placements/{placed}/cancel", "").status() == 403
   })
 }
 
@@ -86,6 +88,7 @@ test "a quarantine's reason is hidden from growers and from other beekeepers" {
     )
 
     expect bo.replace(placed, bo.hives[1]).status() == 404
+    expect bo.cancel(placed).status() == 404
     expect gus.post("/placements/{placed}/replacement", `{"hive_id":2}`).status() == 403
   })
 }

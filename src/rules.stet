@@ -1,5 +1,5 @@
-// When a hive may be placed, inspected or replaced. These decide from facts that a route has read
-// under its locks.
+// When a hive may be placed, inspected or replaced, and a placement cancelled. These decide from
+// facts that a route has read under its locks.
 import error
 import sql { Row }
 import time { Date }
@@ -16,15 +16,19 @@ pub table Refusal    | message: error.Sentence {
   hive_already_used  | "That hive has already been placed on this contract."
   hive_in_use        | "That hive is on another contract."
   already_replaced   | "That hive has been replaced."
-  is_replacement     | "A replacement can never be replaced."
+  is_replacement     | "A replacement can never be replaced or cancelled."
   not_inspected      | "That hive hasn't been inspected."
   not_below_minimum  | "That hive met the contract's minimum at its latest inspection."
+  already_cancelled  | "That placement has been cancelled."
+  already_inspected  | "That hive has been inspected."
+  too_late           | "A placement can only be cancelled in its first 24 hours."
 }
 
 pub fn Refusal.to_error(self) -> error.Error { error.conflict(@message, code: "{self}") }
 
 // What's known of a hive that a beekeeper offers to a contract. `rented_until` is the last day of
-// the latest contract that it was placed on, apart from those where it has been replaced.
+// the latest contract that it was placed on, apart from those where it has been replaced. A
+// cancelled placement counts for nothing here.
 pub data Offered is Row { is_quarantined: Bool, was_on_contract: Bool, rented_until: Date? }
 
 pub spec fn is_running(contract: Contract, today: Date) -> Bool {
@@ -52,7 +56,7 @@ fn hive_refusal(hive: Offered, today: Date) -> Refusal? {
 
 pub fn placement_refusal(
   contract: Contract,
-  filled_slots: Int,
+  free_slot: Int,
   hive: Offered,
   today: Date,
 ) -> Refusal? {
@@ -60,27 +64,32 @@ pub fn placement_refusal(
     == (is_running(contract, today)
       and today <= contract.deliver_by
       and is_available(hive, today)
-      and filled_slots < contract.hive_count)
+      and free_slot <= contract.hive_count)
   claim (result == some(:delivery_closed))
     == (is_running(contract, today) and today > contract.deliver_by)
 
   if date_refusal(contract, today) is some(refusal) { return refusal }
   if today > contract.deliver_by { return :delivery_closed }
   if hive_refusal(hive, today) is some(refusal) { return refusal }
-  if filled_slots >= contract.hive_count { return :contract_full }
+  if free_slot > contract.hive_count { return :contract_full }
   none
 }
 
 pub fn inspection_refusal(contract: Contract, placed: Placement, today: Date) -> Refusal? {
-  claim (result is none) == (is_running(contract, today) and placed.replaced_by_id is none)
+  claim (result is none)
+    == (is_running(contract, today)
+      and placed.cancelled_at is none
+      and placed.replaced_by_id is none)
 
   if date_refusal(contract, today) is some(refusal) { return refusal }
+  if placed.cancelled_at is not none { return :already_cancelled }
   if placed.replaced_by_id is not none { return :already_replaced }
   none
 }
 
 pub spec fn is_replaceable(contract: Contract, placed: Placement) -> Bool {
-  placed.replaces_id is none
+  placed.cancelled_at is none
+    and placed.replaces_id is none
     and placed.replaced_by_id is none
     and placed.latest_frames is some(frames)
     and frames < contract.min_frames
@@ -99,9 +108,29 @@ pub fn replacement_refusal(
       and is_replaceable(contract, placed))
 
   if date_refusal(contract, today) is some(refusal) { return refusal }
+  if placed.cancelled_at is not none { return :already_cancelled }
   if placed.replaces_id is not none { return :is_replacement }
   if placed.replaced_by_id is not none { return :already_replaced }
   frames = placed.latest_frames else return :not_inspected
   if frames >= contract.min_frames { return :not_below_minimum }
   hive_refusal(hive, today)
+}
+
+pub spec fn is_cancellable(contract: Contract, placed: Placement, now: Moment) -> Bool {
+  time.date(now) <= contract.ends_on
+    and placed.cancelled_at is none
+    and placed.replaces_id is none
+    and placed.latest_frames is none
+    and now - placed.placed_at < 24h
+}
+
+pub fn cancellation_refusal(contract: Contract, placed: Placement, now: Moment) -> Refusal? {
+  claim (result is none) == is_cancellable(contract, placed, now)
+
+  if time.date(now) > contract.ends_on { return :ended }
+  if placed.cancelled_at is not none { return :already_cancelled }
+  if placed.replaces_id is not none { return :is_replacement }
+  if placed.latest_frames is not none { return :already_inspected }
+  if now - placed.placed_at >= 24h { return :too_late }
+  none
 }

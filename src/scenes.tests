@@ -102,6 +102,10 @@ pub fn Yard.replace(self, placement: Int, hive: Int) -> Reply {
   @keeper.post("/placements/{placement}/replacement", json.object().put("hive_id", hive).finish())
 }
 
+pub fn Yard.cancel(self, placement: Int) -> Reply {
+  @keeper.post("/placements/{placement}/cancel", "")
+}
+
 // Time passes quickest while the server is off.
 pub fn pass_days(days: Int) {
   kill()
