@@ -68,6 +68,19 @@ test "a replacement whose reply is lost can be sent again, and is made once" {
   })
 }
 
+test "a cancellation whose reply is lost can be sent again under its key" {
+  set_time_limit(2m)
+  with_server(() => {
+    ann = new_yard("ann")
+    mistake = created(ann.place(new_contract(join("gus", :grower)), ann.hives[0]))
+
+    retrying = scenes.Yard { ..copy ann, keeper: ann.keeper.with_header("idempotency-key", "k") }
+    _ = simulate(only: [:lost_reply], () => retrying.cancel(mistake))
+    expect retrying.cancel(mistake).status() == 200
+    expect refusal(ann.cancel(mistake)) == "already_cancelled"
+  })
+}
+
 // A customer is a grower and the beekeeper who supplies them. Inspectors serve everyone.
 fn set_up(name: Str) -> Customer {
   (yard, grower) = (new_yard(name), join("{name} farms", :grower))

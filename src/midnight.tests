@@ -17,13 +17,14 @@ fn move_to_end_of(day: Str, margin: Duration) {
   scenarios.move_clock(start + 24h - margin - Clock.now())
 }
 
-// Stands for a slow database. An inspection or a placement that has been accepted can't be saved
-// until this ends, since its row refers to an account or a hive.
+// Stands for a slow database. A write that has been accepted can't be saved until this ends, since
+// its row refers to an account or a hive, or is a placement.
 fn hold_up_writes(delay: Duration) {
   with db.Pool = db.new_pool(), db.Db = test_db.of_scene() {
     db.transaction_no_retry(tx => {
       _ = tx.all<Int>("select id from account for update")
       _ = tx.all<Int>("select id from hive for update")
+      _ = tx.all<Int>("select id from placement for update")
       scenarios.wait(delay)
     })
   }
@@ -52,7 +53,7 @@ test "an inspection that's saved after midnight is in the first report that says
   })
 }
 
-type Write = placement | inspection
+type Write = placement | inspection | cancellation
 
 test "no report that says a contract has ended ever changes" {
   set_time_limit(2m)
@@ -65,10 +66,11 @@ test "no report that says a contract has ended ever changes" {
     // Each day has a contract of its own, and a write that's sent this long before it ends.
     for at, lead in [150ms, 60ms, 50ms, 40ms, 30ms, 20ms, 0ms] {
       day = "2027-03-0{at + 1}"
-      contract = created(gus.post("/contracts", terms(3, day, day)))
+      contract = created(gus.post("/contracts", terms(4, day, day)))
       _ = created(ann.place(contract, ann.hives[0]))
       placed = created(bo.place(contract, bo.hives[0]))
       _ = created(sample(ida, placed, 9))
+      mistake = created(bo.place(contract, bo.hives[2]))
 
       // The reports are asked for on both sides of midnight, since one takes a while to read.
       path = "/owed?contract_id={contract}"
@@ -80,6 +82,7 @@ test "no report that says a contract has ended ever changes" {
           match write {
             :placement => bo.place(contract, bo.hives[1])
             :inspection => sample(ida, placed, 1)
+            :cancellation => bo.cancel(mistake)
           }
         },
         () => tasks.map([140ms, 160ms, 180ms, 200ms, 220ms], pause => {
@@ -98,6 +101,6 @@ test "no report that says a contract has ended ever changes" {
     }
 
     // Otherwise the leads have missed the moment that matters.
-    expect Set.of(statuses) == Set.of([201, 409])
+    expect Set.of(statuses) == Set.of([if write == :cancellation { 200 } else { 201 }, 409])
   })
 }

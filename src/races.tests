@@ -115,3 +115,65 @@ test "a weak hive goes to another contract only once its replacement has been sa
     has_moved
   })
 }
+
+test "of a cancellation and an inspection that are sent at once, one is taken" {
+  at_every_lead((round, lead, ida, gus) => {
+    placed = created(round.yard.place(round.contract, round.yard.hives[1]))
+    replies =
+      race(lead, i => if i == 0 { round.yard.cancel(placed) } else { sample(ida, placed, 9) })
+
+    is_cancelled = replies[0].status() == 200
+    if is_cancelled {
+      expect refusal(replies[1]) == "already_cancelled"
+    } else {
+      expect refusal(replies[0]) == "already_inspected" and replies[1].status() == 201
+    }
+
+    listed = gus.get("/contracts/{round.contract}/placements")
+    expect (listed.json_at("items.1.cancelled_at") != "null") == is_cancelled
+    expect (listed.json_at("items.1.latest_frames") == "null") == is_cancelled
+    is_cancelled
+  })
+}
+
+test "a hive goes to another contract only once its cancellation has been saved" {
+  at_every_lead((round, lead, _, gus) => {
+    (yard, other) = (round.yard, new_contract(gus))
+    placed = created(yard.place(round.contract, yard.hives[1]))
+    replies = race(lead, i => {
+      if i == 0 { yard.cancel(placed) } else { yard.place(other, yard.hives[1]) }
+    })
+
+    cancelled_at = moment_at(replies[0], "cancelled_at")
+    has_moved = replies[1].status() == 201
+    if has_moved {
+      expect cancelled_at <= moment_at(replies[1], "placed_at")
+    } else {
+      expect refusal(replies[1]) == "hive_in_use"
+    }
+
+    has_moved
+  })
+}
+
+test "a slot that's cancelled twice at once is freed once, and taken by one of those who want it" {
+  with_server(() => {
+    (ann, bo, gus) = (scenes.new_yard("ann"), scenes.new_yard("bo"), join("gus", :grower))
+    contract = new_contract(gus, hive_count: 2)
+    mistake = created(ann.place(contract, ann.hives[0]))
+    _ = created(ann.place(contract, ann.hives[1]))
+    replies = tasks.map_index(6, i => {
+      if i < 2 { return ann.cancel(mistake) }
+      scenarios.wait(100ms * (i / 4))
+      bo.place(contract, bo.hives[i - 2])
+    })
+
+    outcomes = replies.map(reply => {
+      if reply.status() == 409 { refusal(reply) } else { "{reply.status()} {reply.int_at("slot")}" }
+    })
+
+    expect outcomes[..2].sorted() == ["200 1", "already_cancelled"]
+    expect outcomes[2..].sorted() == ["201 1", "contract_full", "contract_full", "contract_full"]
+    expect gus.get("/contracts/{contract}").int_at("hives_placed") == 2
+  })
+}
