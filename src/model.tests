@@ -45,7 +45,18 @@ const deals: List<Deal> = [
 fn keeper_of(yard: Int) -> Int { yard / 2 }
 
 data Seen { id: Int, frames: Int }
-data Placed { id: Int, deal: Int, yard: Int, hive: Int, replaces: Int?, seen: List<Seen> = [] }
+
+data Placed {
+  id: Int,
+  deal: Int,
+  slot: Int,
+  yard: Int,
+  hive: Int,
+  day: Int,
+  replaces: Int?,
+  seen: List<Seen> = [],
+  is_cancelled: Bool = false,
+}
 
 // Each quarantine that stands has its yard and its id.
 data Model { today: Int = 0, placed: List<Placed> = [], quarantines: List<(Int, Int)> = [] }
@@ -54,6 +65,13 @@ fn Model.has_ended(self, deal: Int) -> Bool { @today > deals[deal].days.1 }
 
 fn Model.replacement_of(self, placed: Placed) -> Placed? {
   copy @placed.first_where(other => other.replaces == some(placed.id))
+}
+
+// Returns the originals that fill a contract's slots, in the order of those.
+fn Model.filling(self, deal: Int) -> List<Placed> {
+  @placed
+    .filter(it => it.deal == deal and it.replaces is none and not it.is_cancelled)
+    .sorted_by(it => it.slot)
 }
 
 // Each rule's code, and whether a request breaks it.
@@ -69,7 +87,7 @@ fn first_of(ordered: Rules, others: Rules = []) -> Rules {
 }
 
 fn Model.supply_rules(self, deal: Int, yard: Int, hive: Int) -> Rules {
-  served = @placed.filter(other => other.hive == hive)
+  served = @placed.filter(other => other.hive == hive and not other.is_cancelled)
   is_in_use = served.any(other => not @has_ended(other.deal) and @replacement_of(other) is none)
   @date_rules(deal) + [
     ("apiary_quarantined", @quarantines.any(quarantine => quarantine.0 == yard)),
@@ -82,8 +100,7 @@ fn Model.supply_rules(self, deal: Int, yard: Int, hive: Int) -> Rules {
 data Share { hives: Int, counted: List<Seen>, band: (Int, Int)? = none, cents: Int = 0 }
 
 fn Model.share(self, deal: Int, keeper: Int) -> Share {
-  originals =
-    @placed.filter(it => it.deal == deal and keeper_of(it.yard) == keeper and it.replaces is none)
+  originals = @filling(deal).filter(it => keeper_of(it.yard) == keeper)
 
   var counted = List<Seen>()
   for original in originals {
@@ -130,31 +147,38 @@ fn new_season() -> Season {
   Season { yards, growers, inspector: join("ida", :inspector), contracts }
 }
 
-// Returns the new row's id, if the request breaks no rule. A refusal has to name one that it
-// breaks.
-fn outcome(reply: Reply, rules: Rules) -> Int? {
-  if not rules.any(rule => rule.1) { return created(reply) }
+// Returns the row's id, if the request breaks no rule. A refusal has to name one that it breaks.
+fn outcome(reply: Reply, rules: Rules, success: Int = 201) -> Int? {
+  if not rules.any(rule => rule.1) {
+    expect reply.status() == success
+    return reply.int_at("id")
+  }
+
   expect rules.has((refusal(reply), true))
   none
 }
 
 fn Season.place(edit self, deal: Int, yard: Int, pick: Int) {
   hive = @yards[yard].hives[pick]
-  filled = @model.placed.count(other => other.deal == deal and other.replaces is none)
+  filled = @model.filling(deal).map(other => other.slot)
   is_closed = deals[deal].deliver_by is some(last_day) and @model.today > last_day
   rules = first_of(
     @model.date_rules(deal) + [("delivery_closed", is_closed)],
-    @model.supply_rules(deal, yard, hive) + [("contract_full", filled >= deals[deal].hive_count)],
+    @model.supply_rules(deal, yard, hive)
+      + [("contract_full", filled.size >= deals[deal].hive_count)],
   )
 
   id = outcome(@yards[yard].place(@contracts[deal], hive), rules) else return
-  @model.placed.push(Placed { id, deal, yard, hive, replaces: none })
+  var slot = 1
+  while filled.has(slot) { slot += 1 }
+  @model.placed.push(Placed { id, deal, slot, yard, hive, day: @model.today, replaces: none })
 }
 
 fn Season.inspect(edit self, at: Int, frames: Int) {
   placed = @model.placed[at]
-  rules = @model.date_rules(placed.deal)
-    + [("already_replaced", @model.replacement_of(placed) is not none)]
+  rules = first_of(@model.date_rules(placed.deal) + [("already_cancelled", placed.is_cancelled)], [
+    ("already_replaced", @model.replacement_of(placed) is not none),
+  ])
 
   id = outcome(sample(@inspector, placed.id, frames), rules) else return
   @model.placed[at].seen.push(Seen { id, frames })
@@ -166,15 +190,33 @@ fn Season.replace(edit self, at: Int, pick: Int) {
   yard = keeper_of(weak.yard) * 2 + pick / 4
   hive = @yards[yard].hives[pick % 4]
   is_strong = weak.seen.last() is some(latest) and latest.frames >= deals[weak.deal].min_frames
-  rules = @model.supply_rules(weak.deal, yard, hive) + [
+  others = @model.supply_rules(weak.deal, yard, hive) + [
     ("is_replacement", weak.replaces is not none),
     ("already_replaced", @model.replacement_of(weak) is not none),
     ("not_inspected", weak.seen.is_empty()),
     ("not_below_minimum", is_strong),
   ]
 
+  rules =
+    first_of(@model.date_rules(weak.deal) + [("already_cancelled", weak.is_cancelled)], others)
   id = outcome(@yards[yard].replace(weak.id, hive), rules) else return
-  @model.placed.push(Placed { id, deal: weak.deal, yard, hive, replaces: weak.id })
+  (deal, slot, day) = (weak.deal, weak.slot, @model.today)
+  @model.placed.push(Placed { id, deal, slot, yard, hive, day, replaces: weak.id })
+}
+
+// A full 24 hours pass between one day's last step and the next day's first.
+fn Season.cancel(edit self, at: Int) {
+  placed = @model.placed[at]
+  rules = first_of([
+    ("ended", @model.has_ended(placed.deal)),
+    ("already_cancelled", placed.is_cancelled),
+    ("is_replacement", placed.replaces is not none),
+    ("already_inspected", not placed.seen.is_empty()),
+    ("too_late", placed.day < @model.today),
+  ])
+
+  _ = outcome(@yards[placed.yard].cancel(placed.id), rules, success: 200) else return
+  @model.placed[at].is_cancelled = true
 }
 
 fn Season.declare(edit self, yard: Int) {
@@ -236,13 +278,18 @@ fn Season.expect_report(self, grower: Int) {
 fn or_null(number: Int?) -> Text { number.map(it => "{it}") else "null" }
 
 fn Season.expect_placements(self, deal: Int) {
-  listed = @growers[deals[deal].grower].get("/contracts/{@contracts[deal]}/placements")
+  (grower, contract) = (@growers[deals[deal].grower], "/contracts/{@contracts[deal]}")
+  expect grower.get(contract).int_at("hives_placed") == @model.filling(deal).size
+
+  listed = grower.get("{contract}/placements")
   expected = @model.placed.filter(placed => placed.deal == deal)
   expect listed.int_at("items.size") == expected.size
   for at, placed in expected {
     path = "items.{at}"
     is_quarantined = @model.quarantines.any(quarantine => quarantine.0 == placed.yard)
     expect listed.int_at("{path}.hive_id") == placed.hive
+    expect listed.int_at("{path}.slot") == placed.slot
+    expect (listed.json_at("{path}.cancelled_at") != "null") == placed.is_cancelled
     expect listed.json_at("{path}.apiary_is_quarantined") == "{is_quarantined}"
     expect listed.json_at("{path}.latest_frames") == or_null(placed.seen.last()?.frames)
     expect listed.json_at("{path}.replaces_id") == or_null(placed.replaces)
@@ -256,13 +303,15 @@ test "the server agrees with the model through a season" {
   with_server(() => {
     var season = new_season(), rng = random.new(seed)
     for _ in 0..5 {
-      for _ in 0..40 {
+      for _ in 0..50 {
         size = season.model.placed.size
-        match if size == 0 { 0 } else { rng.below(20) } {
-          0..=3 => season.place(rng.below(deals.size), rng.below(4), rng.below(4))
-          4..=10 =>
+        match if size == 0 { 0 } else { rng.below(25) } {
+          0..=4 => season.place(rng.below(deals.size), rng.below(4), rng.below(4))
+          5..=11 =>
             season.inspect(rng.below(size), rng.below(if rng.below(2) == 0 { 5 } else { 12 }))
-          11..=18 => season.replace(rng.below(size), rng.below(8))
+          12..=19 => season.replace(rng.below(size), rng.below(8))
+          20..=21 => season.cancel(rng.below(size))
+          22..=23 => season.cancel(size - 1)
           else => season.declare(rng.below(4))
         }
 
@@ -275,7 +324,8 @@ test "the server agrees with the model through a season" {
       season.model.today += 1
     }
 
-    // A season that never reaches a replacement would test too little.
+    // A season that never reaches a replacement or a cancellation would test too little.
     expect season.model.placed.any(placed => placed.replaces is not none)
+    expect season.model.placed.any(placed => placed.is_cancelled)
   })
 }
