@@ -262,22 +262,19 @@ pub fn Beekeeper.placements(self) -> sql.Writable<Placements, sql.Everyone> {
   Placements.rows().restrict_to("beekeeper_id = {@id}")
 }
 
-// The next two cover every beekeeper's slots. Those are filled from 1 up, and only a cancellation
-// empties one, so neither has to read all of a large contract's placements.
-pub fn filled_slots(edit tx: Tx, id: Id<Contracts>) -> Int {
-  row.required(tx.one<Int>("""
-    select highest.slot
-      - (select count(distinct slot) from {emptied_slots(id)} gap where gap.slot < highest.slot)
-    from {highest_filled_slot(id)} highest
-    """))
+// ## Slots
+
+// A contract's slots are filled from 1 up, by all of its beekeepers. This table lists those that a
+// cancellation has emptied, until they're filled again, so that finding one takes no search.
+type EmptiedSlots {}
+EmptiedSlots is tables.Shared { name = "emptied_slot" }
+
+pub fn mark_slot_emptied(edit tx: Tx, id: Id<Contracts>, slot: Int) {
+  tx.execute("insert into {EmptiedSlots.rows()} (contract_id, slot) values ({id}, {slot})")
 }
 
-// This is past the contract's hive count if the contract is full.
-pub fn lowest_free_slot(edit tx: Tx, id: Id<Contracts>) -> Int {
-  row.required(tx.one<Int>("""
-    select coalesce((select min(slot) from {emptied_slots(id)} gap), highest.slot + 1)
-    from {highest_filled_slot(id)} highest
-    """))
+pub fn mark_slot_filled(edit tx: Tx, id: Id<Contracts>, slot: Int) {
+  tx.execute("delete from {EmptiedSlots.rows()} where contract_id = {id} and slot = {slot}")
 }
 
 data SlotNumber is Row { slot: Int }
@@ -289,14 +286,22 @@ fn highest_filled_slot(id: Id<Contracts>) -> sql.Rows<SlotNumber> {
     """
 }
 
-// Those that a cancellation has emptied, and that haven't been filled again.
-fn emptied_slots(id: Id<Contracts>) -> sql.Rows<SlotNumber> {
-  """
-    select gone.slot from {Placements.rows()} gone
-    where gone.contract_id = {id} and gone.cancelled_at is not null and not exists (
-      select 1 from {Placements.rows()} kept
-      where kept.contract_id = {id} and kept.slot = gone.slot and kept.cancelled_at is null)
-    """
+pub fn filled_slots(edit tx: Tx, id: Id<Contracts>) -> Int {
+  row.required(tx.one<Int>("""
+    select highest.slot - (
+      select count(*) from {EmptiedSlots.rows()} gap
+      where gap.contract_id = {id} and gap.slot < highest.slot)
+    from {highest_filled_slot(id)} highest
+    """))
+}
+
+// This is past the contract's hive count if the contract is full.
+pub fn lowest_free_slot(edit tx: Tx, id: Id<Contracts>) -> Int {
+  row.required(tx.one<Int>("""
+    select coalesce(
+      (select min(slot) from {EmptiedSlots.rows()} where contract_id = {id}),
+      (select slot + 1 from {highest_filled_slot(id)} highest))
+    """))
 }
 
 // ## Inspections

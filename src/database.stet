@@ -244,8 +244,10 @@ pub Migrations is db.Schema {
         create unique index one_replacement_in_slot
           on placement (contract_id, slot, (replaces_id is null)) where cancelled_at is null;
         create index placement_by_hive on placement (hive_id);
-        create index cancelled_by_slot
-          on placement (contract_id, slot) where cancelled_at is not null
+        create table emptied_slot (
+          contract_id bigint not null references contract,
+          slot integer not null,
+          primary key (contract_id, slot))
         """,
     ).block_rollback(),
     db_rules.on_update(
@@ -289,5 +291,9 @@ pub Migrations is db.Schema {
         """,
     ),
     db_rules.drop("hive_is_in_one_field"),
+
+    // Until it has looked, Postgres guesses that nearly every placement is cancelled, and plans
+    // badly.
+    db.step("analyze_cancelled_at", "analyze placement"),
   ]
 }

@@ -225,6 +225,7 @@ fn record(
     :in_place_of(weak) => (weak.slot, weak.id)
   }
 
+  if position is :next_slot(_) { access.mark_slot_filled(edit tx, contract.id, slot) }
   id = row.required(tx.execute_one<Int>("""
     insert into {keeper.placements()}
       (contract_id, slot, beekeeper_id, hive_id, placed_at, replaces_id)
@@ -248,5 +249,6 @@ fn record_cancellation(
   proved require mistake.latest_frames is none and time.date(now) <= contract.ends_on
 
   tx.must_change("update {keeper.placements()} set cancelled_at = {now} where id = {mistake.id}")
+  access.mark_slot_emptied(edit tx, contract.id, mistake.slot)
   find(edit tx, keeper.party(), mistake.id)
 }

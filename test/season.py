@@ -1,8 +1,8 @@
 #!/usr/bin/env python3
 """Runs a season on two copies of the built server that share a database, with requests that race.
 
-Every hive is found weak and replaced, which gives a contract the most rows that it needs. The
-argument is the contract's hive count. PROGRAM, PORT and an empty DATABASE_URL have to be set.
+A tenth of the placements are cancelled and made again. Then every hive is found weak and replaced.
+The argument is the contract's hive count. PROGRAM, PORT and an empty DATABASE_URL have to be set.
 """
 import datetime
 import http.client
@@ -66,10 +66,10 @@ def at_once(label, count, step):
     return results
 
 
-def accepted(replies, refusal):
+def accepted(replies, refusal, success=201):
     for status, body in replies:
-        assert status == 201 or (status, body.get("code")) == (409, refusal), (status, body)
-    return [body for status, body in replies if status == 201]
+        assert status == success or (status, body.get("code")) == (409, refusal), (status, body)
+    return [body for status, body in replies if status == success]
 
 
 def wait_until_up(port):
@@ -104,6 +104,20 @@ def season():
     )), "contract_full")
     assert sorted(placement["slot"] for placement in placed) == list(range(1, HIVES + 1))
 
+    # Each cancellation is sent to both copies, and its hive then comes back.
+    mistakes = placed[::10]
+    cancelled = accepted(at_once("cancellations", 2 * len(mistakes), lambda i: call(
+        keeper, "POST", f"/placements/{mistakes[i // 2]['id']}/cancel", None, i,
+    )), "already_cancelled", success=200)
+    assert len(cancelled) == len(mistakes)
+    standing = HIVES - len(mistakes)
+    assert get(grower, f"/contracts/{contract}")["hives_placed"] == standing
+    assert get(grower, "/owed")["items"][0]["contracts"][0]["hives"] == standing
+
+    placed[::10] = at_once("placements in freed slots", len(mistakes), lambda i: add(
+        keeper, f"/contracts/{contract}/placements", {"hive_id": mistakes[i]["hive_id"]}, i))
+    assert sorted(placement["slot"] for placement in placed) == list(range(1, HIVES + 1))
+
     def inspect(placements, frames):
         return at_once("inspections", HIVES, lambda i: add(
             inspector, f"/placements/{placements[i]['id']}/inspections", {"frames": frames}, i))
@@ -126,7 +140,7 @@ def season():
 
     for token in [keeper, grower, inspector]:
         page = get(token, f"/contracts/{contract}/placements")
-        assert len(page["items"]) == min(500, 2 * HIVES)
+        assert len(page["items"]) == min(500, 2 * HIVES + len(mistakes))
         assert len(get(token, f"/placements/{placed[0]['id']}/inspections")["items"]) == 1
     assert len(get(keeper, f"/apiaries/{apiary}/hives")["items"]) == min(500, len(hives))
     assert get(grower, f"/contracts/{contract}")["hives_placed"] == HIVES
