@@ -12,6 +12,8 @@ Postgres 14 or later has to be installed.
 
 HOST and PORT say where it listens, and HOSTS lists the names that it answers to. Any number of copies can share a database. Each goes by its own clock, so keep those in step.
 
+To upgrade from a build that has no `deliver_by`, stop all of its copies first, since they would ignore that day and count cancelled placements. The new build then migrates the database, and the old one won't start on it again.
+
 While it runs on a new database, try this in a shell that has the same ADMIN_TOKEN:
 
 ```sh
@@ -23,7 +25,7 @@ join() {
 ann=$(join Ann beekeeper) gus=$(join Gus grower) ida=$(join Ida inspector)
 
 post "$gus" /contracts '{"crop": "Almonds", "starts_on": "2027-01-01", "ends_on": "2037-01-01",
-  "hive_count": 40, "min_frames": 4,
+  "deliver_by": "2036-12-01", "hive_count": 40, "min_frames": 4,
   "bands": [{"min_frames": 4, "rate": 150}, {"min_frames": 8, "rate": 195.50}]}'
 post "$ann" /apiaries '{"name": "Ridge"}'
 post "$ann" /apiaries/1/hives '{"tag": "A1"}'
@@ -34,6 +36,8 @@ post "$ann" /placements/1/replacement '{"hive_id": 2}'
 post "$ida" /placements/2/inspections '{"frames": 9}'
 curl -s 127.0.0.1:8080/owed -H "Authorization: Bearer $gus"    # Ann is owed 195.50
 ```
+
+**Growers: set `deliver_by`, and have the hives sampled after that day.** Every hive of a beekeeper's is paid at the rate that their sample earns, including those that arrive after it. No new slot is filled after `deliver_by`, so a later sample is drawn from all that you'll pay for. If you leave it out, hives can arrive through the last day.
 
 ## Routes
 
@@ -48,12 +52,13 @@ curl -s 127.0.0.1:8080/owed -H "Authorization: Bearer $gus"    # Ann is owed 195
 | `POST /apiaries/:id/quarantines` | inspector | `reason` |
 | `POST /quarantines/:id/lift` | inspector | |
 | `GET /quarantines` | the apiary's beekeeper, inspectors | |
-| `POST /contracts` | grower | As above |
-| `DELETE /contracts/:id` | its grower | Withdraws a contract that has no hives |
+| `POST /contracts` | grower | As above. `deliver_by` is optional, from `starts_on` through `ends_on`, and is `ends_on` if it's left out |
+| `DELETE /contracts/:id` | its grower | Withdraws a contract that has never had a placement |
 | `GET /contracts`, `GET /contracts/:id` | its grower, beekeepers, inspectors | The second adds `bands` and `hives_placed` |
-| `POST /contracts/:id/placements` | beekeeper | `hive_id` |
+| `POST /contracts/:id/placements` | beekeeper | `hive_id`. Taken through `deliver_by`, in UTC |
 | `POST /placements/:id/replacement` | its beekeeper | `hive_id` |
-| `GET /contracts/:id/placements` | its grower, inspectors, and beekeepers for their own hives | Each hive's `latest_frames`, its replacement, and `apiary_is_quarantined` |
+| `POST /placements/:id/cancel` | its beekeeper | Cancels a placement that's under 24 hours old, hasn't been inspected and isn't a replacement, until the contract ends |
+| `GET /contracts/:id/placements` | its grower, inspectors, and beekeepers for their own hives | Each hive's `latest_frames`, its replacement, `apiary_is_quarantined` and `cancelled_at`. Cancelled placements stay in the list |
 | `POST /placements/:id/inspections` | inspector | `frames` |
 | `GET /placements/:id/inspections` | its beekeeper and grower, inspectors | All of them, oldest first |
 | `GET /owed` | grower | Each beekeeper's `amount`, and for each contract its hives, average, band, amount and the inspections that count. `?contract_id=` narrows it to one |
@@ -63,6 +68,8 @@ curl -s 127.0.0.1:8080/owed -H "Authorization: Bearer $gus"    # Ann is owed 195
 - A write that a rule refuses gets 409, with a `code` such as `apiary_quarantined` or `is_replacement`. The wrong role gets 403, and someone else's row gets 404.
 - A write that's repeated with the same `Idempotency-Key` header is only done once, apart from a request for a token.
 - A contract has up to 100,000 hives, a hive up to 100 frames, and a rate is up to 1,000,000.00. Amounts have two decimal places, in whatever currency the parties use. Accounts have no quotas, since the admin chooses who gets one.
+- A hive is known only by its beekeeper's word. One who registers a quarantined hive again, under another tag and apiary, can place it.
+- No other program may write to the database. It takes a writer's word for a row's time, so one that backdated a row could change what's owed on a contract that has ended.
 - Once `/owed` shows `has_ended` for a contract, its amounts are final.
 - `/owed` is worked out on each request. With 500,000 inspections behind it, it took 3 to 7 s and was 63 MB, and each contract adds 1 or 2 ms. It fails with 507 somewhere between one and two million inspections, and with 504 after 30 s, so a grower of that size should ask by contract.
 
@@ -72,26 +79,31 @@ curl -s 127.0.0.1:8080/owed -H "Authorization: Bearer $gus"    # Ann is owed 195
 - A beekeeper's amount on a contract is their number of slots times the rate of the highest band that the exact average reaches, or nothing if it reaches none. A slot is a hive with its replacement, if it has one, and gives the average one reading at most.
 - That amount comes from the bands and slots that were fetched for that same contract, and comes with the number of hives, the band and the inspections that made it.
 - It's never negative. If a contract's rates rise with strength, a higher average never earns less for as many slots. A beekeeper's total is the sum of their contracts' amounts.
-- No route saves a placement or a replacement outside the contract's dates, from a quarantined apiary, or of a hive that's on another contract or has been on this one. None fills a slot beyond the contract's hive count. None replaces a hive unless it's an original, not yet replaced, whose latest inspection is below the minimum.
-- No route saves an inspection outside the contract's dates, or of a hive that has been replaced.
-- The checks for those two rules refuse nothing else. That a route then saves the row is only tested.
-- A placement or a replacement is saved in a transaction that has called for its contract's lock, and then for that of the hive's own apiary. The number of filled slots, or the hive that's being replaced, was read after the first. The new hive's quarantines and other contracts, and the time, were read after both.
-- An inspection's placement and its time were read after calling for the contract's lock, in the transaction that saves it. A quarantine is dated and saved after calling for its apiary's.
+- No route saves a placement or a replacement outside the contract's dates, from a quarantined apiary, or of a hive that's on another contract or has been on this one, cancelled placements aside. None fills a new slot after `deliver_by`, or beyond the contract's hive count. None replaces a hive unless it's an original, neither cancelled nor yet replaced, whose latest inspection is below the minimum.
+- No route saves an inspection outside the contract's dates, or of a placement that has been replaced or cancelled.
+- No route cancels a placement after its contract's last day, or one that has been inspected, is a replacement, is already cancelled, or is 24 hours old or more.
+- The checks for those three rules refuse nothing else. That a route then saves the row is only tested.
+- A placement or a replacement is saved in a transaction that has called for its contract's lock, and then for that of the hive's own apiary. The lowest free slot, or the hive that's being replaced, was read after the first. The new hive's quarantines and other contracts, and the time, were read after both.
+- An inspection's placement and its time were read after calling for the contract's lock, in the transaction that saves it, and so were a cancellation's. A quarantine is dated and saved after calling for its apiary's.
 - `/owed` reads its rows after calling to wait for the last writes to any contract that has ended.
 
-**Where the proofs stop.** They don't see into SQL, so the statements that take those locks, find those rows and save the result are only tested. That includes finding a hive's apiary and its latest inspection. Pairing a hive with its replacement, and sorting the slots and the amounts by beekeeper, are only tested too. "No route" means none that uses today's src/access.stet, since a function that's added there could give out another way to write to a table.
+**Where the proofs stop.** They don't see into SQL, so the statements that take those locks, find those rows and save the result are only tested. That includes finding a hive's apiary, its latest inspection and the lowest free slot. It also includes leaving cancelled placements out of `/owed`, `hives_placed` and a hive's other contracts. Pairing a hive with its replacement, and sorting the slots and the amounts by beekeeper, are only tested too. "No route" means none that uses today's src/access.stet, since a function that's added there could give out another way to write to a table.
 
-**Checked on every call:** that the hive which is being replaced or inspected is on the contract that was locked. If it weren't, the request would fail and save nothing.
+**Checked on every call:** that the hive which is being replaced or inspected, or whose placement is being cancelled, is on the contract that was locked. If it weren't, the request would fail and save nothing.
 
 **Checked by the database** at every commit, whoever writes:
-- The rules above for what's saved as a placement, a replacement or an inspection, though not for the locks. It goes by the time in the row, so it wouldn't notice one that another program had backdated.
-- No hive, contract, band, placement or inspection is edited, and no placement or inspection is deleted.
+- The rules above for what's saved as a placement, a replacement, an inspection or a cancellation, though not for the locks. It goes by the time in the row, so it wouldn't notice one that another program had backdated.
+- No hive, contract, band or inspection is edited, and no placement or inspection is deleted. The only change to a placement is a single cancellation, which sets `cancelled_at`.
+- A slot has one original at most that isn't cancelled, so a contract never has more than its hive count.
 - A quarantine is never deleted, and the only change to one is a single lift, which says who lifted it and when.
 
 **Only tested:**
 - Who may see and do what. src/privacy.tests also checks that no reply to an outsider, even a refusal, changes with a hive's strength, another grower's rates or a quarantine's reason.
-- Requests that race, and lost replies. src/races.tests races a replacement with a quarantine, and with a placement of either of its hives on another contract.
-- That an ended contract's amounts are final. src/midnight.tests races `/owed` with placements and inspections at midnight.
+- Requests that race, and lost replies. src/races.tests races a replacement with a quarantine, and with a placement of either of its hives on another contract. It also races a cancellation with an inspection, another cancellation, and placements of its hive or in its slot.
+- Which code a cancellation gets when several apply.
+- That a cancelled placement is never paid for.
+- That an ended contract's amounts are final. src/midnight.tests races `/owed` with placements, inspections and cancellations at midnight.
 - That no list sends a statement for each beekeeper, hive or inspection, in src/large.tests.
 - That the whole server agrees with a plain model through random seasons, on contracts with different terms and beekeepers with several apiaries.
+- That contracts and placements from before `deliver_by` still work, in src/delivery.tests.
 - Two copies of the built program on one database, in test/season.py. slow/largest.sh does the same for the largest contract.
