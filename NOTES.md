@@ -1,9 +1,7 @@
 # Notes
 
 ## Open questions
-- **May any beekeeper supply any contract?** SPEC.md has no invitations, so yes: a contract is an open offer, filled first come, first served. The admin chooses who has an account.
-- **Does "owed" leave out what's been paid?** SPEC.md has no payments, so it's all that has been earned.
-- **Should a slot that's given up after `deliver_by` be filled again?** It can't be, since no slot is filled after that day. So a beekeeper who fills a contract on that day and cancels the next morning leaves the grower short for good. The grower pays nothing for those hives, and can offer another contract.
+- **Should a grower have time to make up for a beekeeper who doesn't come?** `due_on` defaults to `deliver_by`, and only its beekeeper can release an accepted booking. So by default, undelivered slots come free just when no slot can be filled any more. A grower who wants that time has to set an earlier `due_on`.
 
 ## What must always hold
 1. I pay, or am paid, the rate of the band that the average of that beekeeper's sampled hives on that contract reaches, and the inspections shown with an amount are the ones that made it.
@@ -17,6 +15,10 @@
 9. No new slot of my contract is filled after its `deliver_by` day.
 10. I never pay for a cancelled placement.
 11. No cancellation removes an inspected hive, or changes what I owe on a contract that has ended.
+12. My contract's filled and held slots together never exceed its hive count.
+13. Once I accept a booking, nobody else, not even the grower, can take its slots from me until `due_on` has passed or I release it.
+14. On my `booked_only` contract, no beekeeper fills more slots than I offered them and they accepted.
+15. A booking's beekeeper, hive count and `due_on` never change, and only its two parties and inspectors see it.
 
 ## Other rules
 - A hive and its replacement share one *slot* of the contract, and a slot gives the average one reading at most: the replacement's latest inspection, or until it has one, the original's. So swapping a weak hive gains nothing until an inspector has seen the new one.
@@ -26,7 +28,7 @@
 - A hive stays with the apiary that it was registered in. Its tag is unique among its beekeeper's hives, as an apiary's name is among their apiaries. Both are compared exactly.
 - A quarantine begins when it's declared, and lasts until any inspector lifts it. An apiary that's under several is free once all are lifted.
 - A band is a minimum average and a rate for each hive. The highest band that the exact average reaches applies, and below the lowest nothing is owed. Bands may be sent in any order, and their rates needn't rise.
-- A placement is a delivery, and not a booking, so it's only accepted from a contract's first day, in UTC. Otherwise a hive could be booked ahead of a quarantine and delivered during it.
+- A placement is a delivery, so it's only accepted from a contract's first day, in UTC. A booking can be made sooner, but it names no hives, earns nothing, and excuses no placement from a quarantine or any other rule.
 - `deliver_by` is one of a contract's days, and is its last unless the grower sets it. After it a placement gets `delivery_closed`, ahead of any 409 about the hive or a full contract, and after the last day it gets `ended`. A hive that isn't the caller's gets 404 on any day. Replacements and inspections go on through the last day.
 - A beekeeper can cancel their own placement, even under a quarantine or after `deliver_by`. That's refused with the first of these that applies: `ended`, `already_cancelled`, `is_replacement`, `already_inspected`, and `too_late` once 24 hours or more have passed since it was placed.
 - A cancelled placement fills no slot, and counts in neither `hives_placed` nor `/owed`, where a beekeeper is only listed for contracts on which they have some other placement. While the contract runs, inspecting or replacing it gets `already_cancelled`.
@@ -35,5 +37,12 @@
 - Strength is a whole number of frames, and a hive's is that of its latest inspection. Inspections end with the contract.
 - Only a hive's own beekeeper replaces it, while the contract runs. The weak hive then leaves the field: it can't be inspected there, and may go to another contract.
 - "Never replaced" binds a replacement on that one contract only.
-- A grower can withdraw a contract until its first hive is placed, which is how a mistake in its terms is put right. Cancelling that placement doesn't allow it again, since the record must stay.
+- A grower can withdraw a contract until its first hive is placed, which is how a mistake in its terms is put right. Cancelling that placement doesn't allow it again, since the record must stay. After `has_placements`, a withdrawal gets `has_bookings` while a booking is `accepted`. Offered, released and closed bookings go with the contract.
+- A booking is refused with the first of these that applies: 400 for a body that can't be read, such as a count of 0; 404 for the contract or the beekeeper; `ended`; `delivery_closed`; 400 if `due_on` is past, or outside `starts_on` through `deliver_by`; and `overbooked` if it exceeds the spare slots, which are those neither filled nor held.
+- A booking is `offered`, then `accepted` by its beekeeper, or `released` by either party. Unless released, it's `closed` after `due_on`, in UTC, and not before, even if it's fully delivered. Accepting or releasing a released or closed one gets `booking_closed`. Otherwise a second acceptance, or a grower's release of an accepted one, gets `already_accepted`.
+- An offered or accepted booking holds its `hive_count` less `delivered`, which counts its placements that aren't cancelled. A cancellation lowers `delivered` even after the booking's end, but the slot is then spare.
+- A placement draws on its beekeeper's accepted booking that still holds a slot: the earliest due, then the oldest. With none, and after every other refusal, it gets `not_booked` on a `booked_only` contract, or else `slots_reserved` if no slot is spare. Replacements neither need nor draw on a booking.
+- An offer holds its slots against its own beekeeper too, until they accept it. Hives that they placed before accepting never count toward it.
+- A `booked_only` contract is unlisted, and gets 404, for a beekeeper who has never had a booking there. One in any status is enough to see it.
+- `GET /bookings?contract_id=` gives an empty list for a contract that's unknown or hidden, as `/owed` does.
 - Ids count up across all accounts, so their gaps show how many rows others have added, though not whose or what they found.
