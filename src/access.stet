@@ -107,7 +107,7 @@ pub fn accounts_for_admin(admin: Staff<Text>) -> sql.Writable<Accounts, sql.Ever
   Accounts.whole().for_staff(admin)
 }
 
-pub data Supplier is Row { id: Int, name: Text }
+pub data Supplier is Json, Row { id: Int, name: Text }
 
 // Whoever may see a placement may see its beekeeper's name.
 pub fn suppliers_of(placed: sql.Rows<Placements>) -> sql.Rows<Supplier> {
@@ -115,6 +115,11 @@ pub fn suppliers_of(placed: sql.Rows<Placements>) -> sql.Rows<Supplier> {
     select account.id, account.name from {Accounts.rows()}
     where account.id in (select placement.beekeeper_id from {placed})
     """
+}
+
+// A grower may see every beekeeper's name, to choose whom to book.
+pub fn Grower.beekeepers(self) -> sql.Rows<Supplier> {
+  "select id, name from {Accounts.rows()} where role = 'beekeeper'"
 }
 
 // ## Apiaries and hives

@@ -1,4 +1,4 @@
-// The admin adds accounts, and hands out their tokens.
+// The admin adds accounts, and hands out their tokens. Growers look up beekeepers.
 import json { Json }
 import sql { Row }
 import server/auth
@@ -6,11 +6,12 @@ import server/db { Page, Tx }
 import server/http { Created, Staff }
 import server/row
 import server/verbs { Verbs }
-import ./access { Role }
+import ./access { Grower, Role, Supplier }
 import ./inputs { Name, Paging }
 
 pub fn add_routes(edit router: http.Router<Text>) {
   router.read("GET /accounts", list_accounts)
+  router.read("GET /beekeepers", list_beekeepers)
   router.change("POST /accounts", add_account)
 
   // A token is never stored, so a retry can't be sent the same one. It gets a new one.
@@ -21,6 +22,10 @@ data Account is Json, Row { id: Int, name: Text, role: Role }
 
 fn list_accounts(admin: Staff<Text>, paging: Paging) -> Page<Account> {
   db.page<Account>(access.accounts_for_admin(admin), "id", paging.page())
+}
+
+fn list_beekeepers(grower: Grower, paging: Paging) -> Page<Supplier> {
+  db.page<Supplier>(grower.beekeepers(), "id", paging.page())
 }
 
 data NewAccount is Json { name: Name, role: Role }

@@ -31,3 +31,15 @@ test "a new token ends the last one" {
     expect admin().post("/accounts/2/token", "").status() == 404
   })
 }
+
+test "only growers list the beekeepers, and are shown just their ids and names" {
+  with_server(() => {
+    (ann, gus) = (join("Ann", :beekeeper), join("Gus", :grower))
+    (ida, _) = (join("Ida", :inspector), join("Bo", :beekeeper))
+    expect gus.get("/beekeepers").json_at("items") == `[{"id":1,"name":"Ann"},{"id":4,"name":"Bo"}]`
+    for other in [ann, ida, admin()] { expect other.get("/beekeepers").status() == 403 }
+
+    next = gus.get("/beekeepers?limit=1").text_at("next")
+    expect gus.get("/beekeepers?after={next}").json_at("items") == `[{"id":4,"name":"Bo"}]`
+  })
+}

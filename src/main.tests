@@ -116,6 +116,9 @@ test "each route keeps customers apart" {
     :shared_input("GET /contracts/:id/placements", "id"),
     :shared_input("POST /contracts/:id/placements", "id"),
 
+    // Every grower sees every beekeeper's name.
+    :shared_reply("GET /beekeepers"),
+
     // A grower sees the hives that a beekeeper places with them, and that beekeeper's name.
     :grants_access("POST /contracts/:id/placements"),
   ])
