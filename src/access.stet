@@ -5,6 +5,7 @@ import error
 import json { Json }
 import keys
 import sql { Row }
+import time { Date }
 import server/auth
 import server/db { Tx }
 import server/http { SignedIn, Staff }
@@ -12,6 +13,7 @@ import server/row
 import server/row_ids { Id }
 import server/tables
 import server/verbs { NoDatabase }
+import ./bookings { Booking }
 import ./contracts { Contract }
 
 // ## Callers
@@ -213,21 +215,23 @@ pub Contracts is row_ids.Table {
 }
 
 // A contract is an offer to every beekeeper.
-pub fn Party.contracts(self) -> sql.Rows<Contracts> {
-  Contracts.rows().read_only().where(match @role {
+fn Party.lockable_contracts(self) -> sql.Writable<Contracts, sql.Everyone> {
+  Contracts.rows().where(match @role {
     :grower => "grower_id = {@id}"
     :beekeeper | :inspector => "true"
   })
 }
 
+pub fn Party.contracts(self) -> sql.Rows<Contracts> { @lockable_contracts().read_only() }
+
 pub fn Grower.contracts(self) -> sql.Writable<Contracts, sql.Everyone> {
   Contracts.rows().restrict_to("grower_id = {@id}")
 }
 
-// Whatever adds or cancels a placement, or adds an inspection, takes this lock first, before any
-// apiary's.
-pub fn lock_contract(edit tx: Tx, id: Id<Contracts>) -> Contract {
-  error.found(tx.find_for_update<Contract>(Contracts.rows(), id))
+// Whatever writes a booking, a placement or an inspection takes this lock first, before any
+// apiary's. It fails with 404 unless the party may see the contract.
+pub fn lock_contract(edit tx: Tx, party: Party, id: Id<Contracts>) -> Contract {
+  error.found(tx.find_for_update<Contract>(party.lockable_contracts(), id))
 }
 
 pub type Bands {}
@@ -239,6 +243,51 @@ pub fn Party.bands(self) -> sql.Rows<Bands> {
 
 pub fn Grower.bands(self) -> sql.Writable<Bands, sql.Everyone> {
   Bands.rows().restrict_to("contract_id in (select contract.id from {@contracts()})")
+}
+
+// ## Bookings
+
+pub type Bookings {}
+
+Bookings is tables.Shared {
+  name = "booking"
+  fixed = ["contract_id", "beekeeper_id", "hive_count", "due_on", "offered_at"]
+}
+
+pub Bookings is row_ids.Table {
+  Key = Int
+  fn column() -> row_ids.Column { Bookings.whole().ids_in("id") }
+}
+
+pub fn Party.bookings(self) -> sql.Rows<Bookings> {
+  Bookings.rows().read_only().where(match @role {
+    :beekeeper => "beekeeper_id = {@id}"
+    :grower => "contract_id in (select id from {Contracts.rows()} where grower_id = {@id})"
+    :inspector => "true"
+  })
+}
+
+pub fn Grower.bookings(self) -> sql.Writable<Bookings, sql.Everyone> {
+  Bookings.rows().restrict_to("contract_id in (select contract.id from {@contracts()})")
+}
+
+// Whoever may see a booking may see its grower's name.
+pub fn with_grower_names(booked: sql.Rows<Bookings>) -> sql.Rows<Booking> {
+  """
+    select booking.*, (
+      select account.name
+      from {Contracts.rows()} join {Accounts.rows()} on account.id = contract.grower_id
+      where contract.id = booking.contract_id
+    ) as grower_name
+    from {booked}
+    """
+}
+
+// The offered and accepted bookings that still hold a slot of the contract, whoever's they are.
+fn holding(id: Id<Contracts>, today: Date) -> sql.Rows<Bookings> {
+  Bookings.rows()
+    .read_only()
+    .where("contract_id = {id} and released_at is null and due_on >= {today} and not is_filled")
 }
 
 // ## Placements
@@ -291,11 +340,17 @@ fn highest_filled_slot(id: Id<Contracts>) -> sql.Rows<SlotNumber> {
     """
 }
 
-pub fn filled_slots(edit tx: Tx, id: Id<Contracts>) -> Int {
-  row.required(tx.one<Int>("""
-    select highest.slot - (
-      select count(*) from {EmptiedSlots.rows()} gap
-      where gap.contract_id = {id} and gap.slot < highest.slot)
+// The rest of a contract's slots are spare.
+pub data Tally is Row { filled: Int, held: Int }
+
+pub fn tally(edit tx: Tx, id: Id<Contracts>, today: Date) -> Tally {
+  row.required(tx.one<Tally>("""
+    select
+      highest.slot - (
+        select count(*) from {EmptiedSlots.rows()} gap
+        where gap.contract_id = {id} and gap.slot < highest.slot
+      ) as filled,
+      (select coalesce(sum(hive_count - delivered), 0) from {holding(id, today)}) as held
     from {highest_filled_slot(id)} highest
     """))
 }

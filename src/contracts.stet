@@ -21,7 +21,7 @@ pub fn add_routes(edit router: http.Router<Text>) {
   router.change("DELETE /contracts/:id", withdraw)
 }
 
-type HiveCount = Int where 1 <= it <= 100_000
+pub type HiveCount = Int where 1 <= it <= 100_000
 
 pub data Contract {
   id: Id<Contracts>,
@@ -38,7 +38,12 @@ pub Contract is Json
 pub Contract is Row
 
 // In `hives_placed`, a hive and its replacement count as one.
-data Details is Json { contract: format.Flat<Contract>, bands: List<Band>, hives_placed: Int }
+data Details is Json {
+  contract: format.Flat<Contract>,
+  bands: List<Band>,
+  hives_placed: Int,
+  hives_held: Int,
+}
 
 pub fn bands_of(edit tx: Tx, bands: sql.Rows<Bands>, id: Id<Contracts>) -> List<Band> {
   tx.all<Band>("select min_frames, rate from {bands} where contract_id = {id} order by min_frames")
@@ -51,7 +56,16 @@ fn list_contracts(party: Party, edit tx: Tx, paging: Paging) -> Page<Contract> {
 fn show_contract(party: Party, edit tx: Tx, id: Id<Contracts>) -> Details {
   contract = error.found(tx.find<Contract>(party.contracts(), id))
   bands = bands_of(edit tx, party.bands(), id)
-  Details { contract: format.Flat(contract), bands, hives_placed: access.filled_slots(edit tx, id) }
+
+  // The time is read once the snapshot has begun. An earlier one could count a booking that has
+  // closed, along with the hives that have since taken its slots.
+  tally = access.tally(edit tx, id, time.date(Clock.now()))
+  Details {
+    contract: format.Flat(contract),
+    bands,
+    hives_placed: tally.filled,
+    hives_held: tally.held,
+  }
 }
 
 type NewBands = List<Band> where are_valid(it), "needs a band, and a different min_frames for each"
@@ -88,7 +102,7 @@ fn offer(grower: Grower, edit tx: Tx, new: NewContract) -> Created<Details> {
   rows = new.bands.map(band => BandRow { contract_id: contract.id, band })
   _ = tx.insert_all(grower.bands(), rows)
   bands = new.bands.sorted_by(band => band.min_frames)
-  Created(Details { contract: format.Flat(contract), bands, hives_placed: 0 })
+  Created(Details { contract: format.Flat(contract), bands, hives_placed: 0, hives_held: 0 })
 }
 
 fn withdraw(grower: Grower, edit tx: Tx, id: Id<Contracts>) {

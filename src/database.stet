@@ -295,5 +295,32 @@ pub Migrations is db.Schema {
     // Until it has looked, Postgres guesses that nearly every placement is cancelled, and plans
     // badly.
     db.step("analyze_cancelled_at", "analyze placement"),
+
+    // `delivered` is kept as placements are made and cancelled, so that none has to count the rest.
+    // The last index reads it through `is_filled`, so that a delivery seldom changes an index. An
+    // older build would give held slots away.
+    db.step(
+      "create_booking",
+      """
+        create table booking (
+          id bigserial primary key,
+          contract_id bigint not null references contract on delete cascade,
+          beekeeper_id bigint not null references account,
+          hive_count integer not null check (hive_count between 1 and 100000),
+          due_on date not null,
+          offered_at timestamptz not null,
+          accepted_at timestamptz,
+          released_at timestamptz,
+          delivered integer not null default 0,
+          is_filled boolean not null generated always as (delivered = hive_count) stored,
+          constraint booking_is_not_overdrawn check (delivered between 0 and hive_count),
+          constraint booking_closes_when_due check (
+            (greatest(offered_at, accepted_at, released_at) at time zone 'UTC')::date <= due_on),
+          unique (beekeeper_id, contract_id, id));
+        create index booking_by_contract on booking (contract_id, id);
+        create index booking_that_holds on booking (contract_id, beekeeper_id, due_on, id)
+          where released_at is null and not is_filled
+        """,
+    ).block_rollback(),
   ]
 }

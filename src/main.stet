@@ -7,12 +7,14 @@ import cores
 import keys
 import settings
 import system
+import time
 import server/config
 import server/db { Db }
 import server/http
 import ./access
 import ./accounts
 import ./apiaries
+import ./bookings
 import ./contracts
 import ./database
 import ./inspections
@@ -62,11 +64,21 @@ claim before quarantines.record(_, _, apiary, _, now) inside db.change {
 
 claim never uses access.Inspector.quarantines except [quarantines.record, quarantines.lift]
 
+// A booking is judged on the time and its contract's slots as they were read under that one's lock.
+claim before bookings.record(_, _, contract, tally, _, now) inside db.change {
+  access.lock_contract returned contract and after access.lock_contract returned _ {
+    Clock.now returned now and access.tally(_, contract.id, time.date(now)) returned tally
+  }
+}
+
+claim never uses access.Grower.bookings except [bookings.record]
+
 fn add_routes(edit router: http.Router<Text>) {
   accounts.add_routes(edit router)
   apiaries.add_routes(edit router)
   quarantines.add_routes(edit router)
   contracts.add_routes(edit router)
+  bookings.add_routes(edit router)
   placements.add_routes(edit router)
   inspections.add_routes(edit router)
   owed.add_routes(edit router)

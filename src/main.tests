@@ -95,6 +95,7 @@ fn set_up(name: Str) -> Customer {
   _ = created(sample(inspector, created(yard.place(contract, yard.hives[3])), 1))
   _ = inspector.post("/quarantines/{new_quarantine(inspector, yard.apiary)}/lift", "")
   _ = grower.delete("/contracts/{new_contract(grower)}")
+  _ = created(scenes.book(grower, new_contract(grower), yard.keeper_id, 1))
   Customer {
     people: [yard.keeper, grower],
     staff: [inspector, scenes.admin()],
@@ -116,8 +117,9 @@ test "each route keeps customers apart" {
     :shared_input("GET /contracts/:id/placements", "id"),
     :shared_input("POST /contracts/:id/placements", "id"),
 
-    // Every grower sees every beekeeper's name.
+    // Every grower sees every beekeeper's name, and may offer any of them a booking.
     :shared_reply("GET /beekeepers"),
+    :shared_input("POST /contracts/:id/bookings", "beekeeper_id"),
 
     // A grower sees the hives that a beekeeper places with them, and that beekeeper's name.
     :grants_access("POST /contracts/:id/placements"),

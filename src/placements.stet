@@ -77,7 +77,7 @@ pub spec fn was_read_under_lock(placement: Placement, contract: Contract) -> Boo
 // Locks a placement's contract. The placement is read again, since it may have been inspected,
 // replaced or cancelled during the wait.
 pub fn lock(edit tx: Tx, party: Party, id: Id<Placements>) -> (Contract, Placement) {
-  contract = access.lock_contract(edit tx, find(edit tx, party, id).contract_id)
+  contract = access.lock_contract(edit tx, party, find(edit tx, party, id).contract_id)
   placement = find(edit tx, party, id)
   if placement.contract_id != contract.id { panic("a placement stays on its contract") }
   (contract, placement)
@@ -101,7 +101,7 @@ fn place(
   id: Id<Contracts>,
   new: NewPlacement,
 ) -> Created<Placement> {
-  contract = access.lock_contract(edit tx, id)
+  contract = access.lock_contract(edit tx, keeper.party(), id)
   hive = lock_hive(edit tx, keeper, new.hive_id, contract.id)
   slot = access.lowest_free_slot(edit tx, contract.id)
   now = Clock.now()

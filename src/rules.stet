@@ -1,8 +1,9 @@
-// When a hive may be placed, inspected or replaced, and a placement cancelled. These decide from
-// facts that a route has read under its locks.
+// When a hive may be placed, inspected or replaced, a placement cancelled, and slots booked. These
+// decide from facts that a route has read under its locks.
 import error
 import sql { Row }
 import time { Date }
+import ./access { Tally }
 import ./contracts { Contract }
 import ./placements { Placement }
 
@@ -22,6 +23,7 @@ pub table Refusal    | message: error.Sentence {
   already_cancelled  | "That placement has been cancelled."
   already_inspected  | "That hive has been inspected."
   too_late           | "A placement can only be cancelled in its first 24 hours."
+  overbooked         | "That contract has too few spare slots."
 }
 
 pub fn Refusal.to_error(self) -> error.Error { error.conflict(@message, code: "{self}") }
@@ -133,4 +135,26 @@ pub fn cancellation_refusal(contract: Contract, placed: Placement, now: Moment) 
   if placed.latest_frames is not none { return :already_inspected }
   if now - placed.placed_at >= 24h { return :too_late }
   none
+}
+
+pub spec fn can_be_due(contract: Contract, due_on: Date, today: Date) -> Bool {
+  today <= contract.ends_on
+    and today <= due_on
+    and contract.starts_on <= due_on <= contract.deliver_by
+}
+
+// This fails with the refusal, since one of them is a 400.
+pub fn check_offer(contract: Contract, tally: Tally, hive_count: Int, due_on: Date, today: Date) {
+  claim succeeds
+    == (can_be_due(contract, due_on, today)
+      and tally.filled + tally.held + hive_count <= contract.hive_count)
+
+  if today > contract.ends_on { fail Refusal.ended.to_error() }
+  if today > contract.deliver_by { fail Refusal.delivery_closed.to_error() }
+  if due_on < today or due_on < contract.starts_on or due_on > contract.deliver_by {
+    fail error.bad_request("due_on can't be past, or outside starts_on through deliver_by.")
+  }
+
+  spare = contract.hive_count - tally.filled - tally.held
+  if hive_count > spare { fail Refusal.overbooked.to_error() }
 }

@@ -43,6 +43,10 @@ pub fn refusal(reply: Reply) -> Text {
   reply.text_at("code")
 }
 
+pub fn ids(list: Reply) -> List<Int> {
+  List.filled_by(list.int_at("items.size"), at => list.int_at("items.{at}.id"))
+}
+
 pub fn new_apiary(keeper: TestClient, name: Str) -> Int {
   created(keeper.post("/apiaries", json.object().put("name", name).finish()))
 }
@@ -85,13 +89,15 @@ pub fn new_contract(grower: TestClient, hive_count: Int = 3) -> Int {
 }
 
 // A beekeeper with an apiary of four hives.
-pub data Yard { keeper: TestClient, apiary: Int, hives: List<Int> }
+pub data Yard { keeper: TestClient, keeper_id: Int, apiary: Int, hives: List<Int> }
 
 pub fn new_yard(name: Str) -> Yard { add_yard(join(name, :beekeeper), name) }
 
 pub fn add_yard(keeper: TestClient, name: Str) -> Yard {
-  apiary = new_apiary(keeper, name)
-  Yard { keeper, apiary, hives: List.filled_by(4, i => new_hive(keeper, apiary, "{name} {i}")) }
+  added = keeper.post("/apiaries", json.object().put("name", name).finish())
+  apiary = created(added)
+  hives = List.filled_by(4, i => new_hive(keeper, apiary, "{name} {i}"))
+  Yard { keeper, keeper_id: added.int_at("beekeeper_id"), apiary, hives }
 }
 
 pub fn Yard.place(self, contract: Int, hive: Int) -> Reply {
@@ -122,4 +128,46 @@ pub fn set_clock(to: Str) {
 pub fn sample(inspector: TestClient, placement: Int, frames: Int) -> Reply {
   body = json.object().put("frames", frames).finish()
   inspector.post("/placements/{placement}/inspections", body)
+}
+
+pub fn book(
+  grower: TestClient,
+  contract: Int,
+  keeper_id: Int,
+  count: Int,
+  due_on: Str? = none,
+) -> Reply {
+  due = if due_on is some(last_day) { ",\"due_on\":\"{last_day}\"" } else { "" }
+  body = "\{\"beekeeper_id\":{keeper_id},\"hive_count\":{count}{due}}"
+  grower.post("/contracts/{contract}/bookings", body)
+}
+
+// Two beekeepers, an inspector, and Gus's spring contract, whose `deliver_by` is 10 February.
+pub data Market { ann: Yard, bo: Yard, gus: TestClient, ida: TestClient, contract: Int }
+
+// This sets the clock to 10 January.
+pub fn new_market(hive_count: Int) -> Market {
+  set_clock("2027-01-10T12:00:00")
+  (ann, bo) = (new_yard("Ann"), new_yard("Bo"))
+  (gus, ida) = (join("Gus", :grower), join("Ida", :inspector))
+  contract = created(gus.post("/contracts", spring_terms(hive_count, "2027-02-10")))
+  Market { ann, bo, gus, ida, contract }
+}
+
+pub fn Market.book(self, yard: Yard, count: Int, due_on: Str? = none) -> Reply {
+  book(@gus, @contract, yard.keeper_id, count, due_on)
+}
+
+pub fn Market.place(self, yard: Yard, at: Int) -> Reply { yard.place(@contract, yard.hives[at]) }
+
+pub fn Market.placed_and_held(self) -> (Int, Int) {
+  details = @gus.get("/contracts/{@contract}")
+  (details.int_at("hives_placed"), details.int_at("hives_held"))
+}
+
+// Returns one of a booking's fields, as JSON.
+pub fn Market.shown(self, booking: Int, field: Str) -> Text {
+  listed = @gus.get("/bookings")
+  at = ids(listed).find(booking) else panic("that booking is listed")
+  listed.json_at("items.{at}.{field}")
 }

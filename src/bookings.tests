@@ -1,0 +1,111 @@
+// A booking's own life, from its offer to its end.
+import keys
+import server/scenarios
+import ./scenes {
+  book, created, fake_keys, join, new_market, refusal, set_clock, spring_terms, with_server,
+}
+
+with scenarios
+with Keys, keys.KeyChecks = fake_keys()
+
+test "a booking can be offered before its contract starts, and holds its slots" {
+  with_server(() => {
+    market = new_market(5)
+    offered = market.book(market.ann, 3)
+    expect offered.status() == 201
+    expect offered.body
+      == `{"id":1,"contract_id":1,"grower_name":"Gus","beekeeper_id":1,"hive_count":3,`
+        + `"due_on":"2027-02-10","delivered":0,"accepted_at":null,"released_at":null,`
+        + `"status":"offered"}`
+    expect market.placed_and_held() == (0, 3)
+    expect refusal(market.book(market.bo, 3)) == "overbooked"
+
+    _ = created(market.book(market.ann, 2))
+    expect market.bo.keeper.get("/contracts/{market.contract}").int_at("hives_held") == 5
+    expect refusal(market.book(market.bo, 1)) == "overbooked"
+
+    other = market.gus.post("/contracts", spring_terms(100_000))
+    expect other.int_at("hives_held") == 0
+    expect book(market.gus, created(other), 1, 100_000).text_at("due_on") == "2027-03-15"
+  })
+}
+
+test "only a contract's grower books, and only a beekeeper is booked" {
+  with_server(() => {
+    market = new_market(4)
+    (ann, contract) = (market.ann, market.contract)
+    expect book(join("Gil", :grower), contract, ann.keeper_id, 1).status() == 404
+    for other in [ann.keeper, market.ida, scenes.admin()] {
+      expect book(other, contract, ann.keeper_id, 1).status() == 403
+    }
+
+    // These are Gus, Ida and nobody.
+    for id in [3, 4, 99, -1] { expect book(market.gus, contract, id, 1).status() == 404 }
+    for count in [0, -1, 100_001] { expect market.book(ann, count).status() == 400 }
+    expect market.placed_and_held() == (0, 0)
+  })
+}
+
+test "a booking gets the first refusal that applies" {
+  with_server(() => {
+    market = new_market(4)
+    ann = market.ann
+    for day in ["2027-01-31", "2027-02-11", "2027-02-30", "9999-12-31", ""] {
+      expect market.book(ann, 5, day).status() == 400
+    }
+
+    for day in ["2027-02-01", "2027-02-10"] {
+      expect refusal(market.book(ann, 5, day)) == "overbooked"
+    }
+
+    set_clock("2027-02-10T23:59:59")
+    expect market.book(ann, 5, "2027-02-09").status() == 400
+    expect market.book(ann, 1, "2027-02-10").text_at("status") == "offered"
+    for moment in ["2027-02-11T00:00:00", "2027-03-15T23:59:59"] {
+      set_clock(moment)
+      expect refusal(market.book(ann, 5, "2027-01-31")) == "delivery_closed"
+    }
+
+    set_clock("2027-03-16T00:00:00")
+    expect refusal(market.book(ann, 5, "2027-01-31")) == "ended"
+    expect book(market.gus, market.contract, 99, 5, "2027-01-31").status() == 404
+  })
+}
+
+test "an offer closes after due_on, and only slots that aren't filled can be booked again" {
+  with_server(() => {
+    market = new_market(4)
+    offered = created(market.book(market.ann, 3, "2027-02-05"))
+    set_clock("2027-02-05T23:59:59")
+    _ = created(market.place(market.bo, 0))
+    expect market.shown(offered, "status") == `"offered"` and market.placed_and_held() == (1, 3)
+
+    set_clock("2027-02-06T00:00:00")
+    expect market.shown(offered, "status") == `"closed"` and market.placed_and_held() == (1, 0)
+    expect refusal(market.book(market.bo, 4)) == "overbooked"
+    _ = created(market.book(market.bo, 3))
+  })
+}
+
+test "each party lists their own bookings, oldest first, and an inspector all of them" {
+  with_server(() => {
+    (market, gil) = (new_market(9), join("Gil", :grower))
+    (ann, bo, gus, ida) = (market.ann, market.bo, market.gus, market.ida)
+    other = created(gil.post("/contracts", spring_terms(9)))
+    _ = created(market.book(ann, 1))
+    _ = created(book(gil, other, ann.keeper_id, 1))
+    _ = created(market.book(bo, 1, "2027-02-01"))
+
+    expect [ann.keeper, bo.keeper, gus, gil, ida].map(it => scenes.ids(it.get("/bookings")))
+      == [[1, 2], [3], [1, 3], [2], [1, 2, 3]]
+
+    narrowed = "/bookings?contract_id={other}"
+    expect [ann.keeper, bo.keeper, gus, gil, ida].map(it => scenes.ids(it.get(narrowed)))
+      == [[2], [], [], [2], [2]]
+    expect ann.keeper.get(narrowed).text_at("items.0.grower_name") == "Gil"
+
+    next = gus.get("/bookings?limit=1").text_at("next")
+    expect scenes.ids(gus.get("/bookings?after={next}")) == [3]
+    expect scenes.admin().get("/bookings").status() == 403
+  })
+}
