@@ -77,6 +77,19 @@ pub Grower is verbs.Caller<Text> {
 
 pub fn Grower.party(self) -> Party { Party { id: @id, role: :grower } }
 
+// A beekeeper or a grower, who are the two sides of a booking.
+pub check Trader { pub readonly id: Int, role: Role }
+
+pub Trader is verbs.Caller<Text> {
+  checks = ["beekeeper or grower"]
+  fn admit(take by: SignedIn<Text>, _given: (), edit _tx: NoDatabase) -> Trader {
+    role: Role = if by.role == Int(Role.grower) { :grower } else { :beekeeper }
+    Trader { id: account_id(by, role), role }
+  }
+}
+
+pub fn Trader.party(self) -> Party { Party { id: @id, role: @role } }
+
 pub check Inspector { pub readonly id: Int }
 
 pub Inspector is verbs.Caller<Text> {
@@ -259,12 +272,22 @@ pub Bookings is row_ids.Table {
   fn column() -> row_ids.Column { Bookings.whole().ids_in("id") }
 }
 
-pub fn Party.bookings(self) -> sql.Rows<Bookings> {
-  Bookings.rows().read_only().where(match @role {
+fn Party.writable_bookings(self) -> sql.Writable<Bookings, sql.Everyone> {
+  Bookings.rows().where(match @role {
     :beekeeper => "beekeeper_id = {@id}"
     :grower => "contract_id in (select id from {Contracts.rows()} where grower_id = {@id})"
     :inspector => "true"
   })
+}
+
+pub fn Party.bookings(self) -> sql.Rows<Bookings> { @writable_bookings().read_only() }
+
+pub fn Trader.bookings(self) -> sql.Writable<Bookings, sql.Everyone> {
+  @party().writable_bookings()
+}
+
+pub fn Beekeeper.bookings(self) -> sql.Writable<Bookings, sql.Everyone> {
+  @party().writable_bookings()
 }
 
 pub fn Grower.bookings(self) -> sql.Writable<Bookings, sql.Everyone> {

@@ -10,7 +10,7 @@ import server/http { Created }
 import server/row
 import server/row_ids { Id }
 import server/verbs { Verbs }
-import ./access { Bookings, Contracts, Grower, Party, Supplier, Tally }
+import ./access { Beekeeper, Bookings, Contracts, Grower, Party, Supplier, Tally, Trader }
 import ./contracts { Contract, HiveCount }
 import ./inputs { Paging }
 import ./rules
@@ -18,6 +18,8 @@ import ./rules
 pub fn add_routes(edit router: http.Router<Text>) {
   router.read("GET /bookings", list_bookings)
   router.change("POST /contracts/:id/bookings", offer)
+  router.change("POST /bookings/:id/accept", accept)
+  router.change("POST /bookings/:id/release", release)
 }
 
 pub data Booking is Row {
@@ -53,6 +55,33 @@ fn find(edit tx: Tx, party: Party, id: Id<Bookings>) -> Booking {
   error.found(tx.find<Booking>(access.with_grower_names(party.bookings()), id))
 }
 
+// The booking was read once its own contract's lock was held.
+pub spec fn was_read_under_lock(booking: Booking) -> Bool {
+  access.lock_contract(id: booking.contract_id) returned _
+    and after access.lock_contract returned _ { find returned booking }
+}
+
+// Locks a booking's contract. The booking is read again, since it may have been accepted or
+// released during the wait.
+fn lock(edit tx: Tx, party: Party, id: Id<Bookings>) -> Booking {
+  contract_id = find(edit tx, party, id).contract_id
+  _ = access.lock_contract(edit tx, party, contract_id)
+  booking = find(edit tx, party, id)
+  if booking.contract_id != contract_id { panic("a booking stays on its contract") }
+  booking
+}
+
+// A booking that has had all of its hives is still accepted, until it closes.
+pub fn any_is_accepted(edit tx: Tx, grower: Grower, id: Id<Contracts>, today: Date) -> Bool {
+  tx.one<Int>("""
+    select id from {grower.party().bookings()}
+    where contract_id = {id} and accepted_at is not null and released_at is null
+      and due_on >= {today}
+    limit 1
+    """)
+    is not none
+}
+
 data Filter is http.Query { contract_id: Id<Contracts>? = none }
 
 fn list_bookings(party: Party, filter: Filter, paging: Paging) -> Page<Details> {
@@ -79,6 +108,24 @@ fn offer(grower: Grower, edit tx: Tx, id: Id<Contracts>, new: NewBooking) -> Cre
   Created(details(record(edit tx, grower, contract, tally, terms, now), now))
 }
 
+fn accept(keeper: Beekeeper, edit tx: Tx, id: Id<Bookings>) -> Details {
+  booking = lock(edit tx, keeper.party(), id)
+  now = Clock.now()
+  if rules.acceptance_refusal(booking, time.date(now)) is some(refusal) { fail refusal.to_error() }
+
+  details(record_acceptance(edit tx, keeper, booking, now), now)
+}
+
+fn release(trader: Trader, edit tx: Tx, id: Id<Bookings>) -> Details {
+  booking = lock(edit tx, trader.party(), id)
+  now = Clock.now()
+  if rules.release_refusal(booking, trader.id, time.date(now)) is some(refusal) {
+    fail refusal.to_error()
+  }
+
+  details(record_release(edit tx, trader, booking, now), now)
+}
+
 // Every new booking is saved here.
 fn record(
   edit tx: Tx,
@@ -98,4 +145,23 @@ fn record(
     """))
 
   find(edit tx, grower.party(), id)
+}
+
+// Every acceptance is saved here.
+fn record_acceptance(edit tx: Tx, keeper: Beekeeper, booking: Booking, now: Moment) -> Booking {
+  proved require rules.is_open(booking, time.date(now)) and booking.accepted_at is none
+
+  tx.must_change("update {keeper.bookings()} set accepted_at = {now} where id = {booking.id}")
+  find(edit tx, keeper.party(), booking.id)
+}
+
+// Every release is saved here.
+fn record_release(edit tx: Tx, trader: Trader, booking: Booking, now: Moment) -> Booking {
+  proved require rules.is_open(booking, time.date(now))
+
+  // Nobody else ends a booking that its beekeeper has accepted.
+  proved require booking.accepted_at is none or trader.id == booking.beekeeper_id
+
+  tx.must_change("update {trader.bookings()} set released_at = {now} where id = {booking.id}")
+  find(edit tx, trader.party(), booking.id)
 }

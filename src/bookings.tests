@@ -109,3 +109,100 @@ test "each party lists their own bookings, oldest first, and an inspector all of
     expect scenes.admin().get("/bookings").status() == 403
   })
 }
+
+test "a booking is accepted once, and then only its beekeeper can release it" {
+  with_server(() => {
+    market = new_market(5)
+    (ann, gus) = (market.ann.keeper, market.gus)
+    booking = created(market.book(market.ann, 3))
+    accepted = scenes.accept(ann, booking)
+    expect accepted.status() == 200 and accepted.text_at("status") == "accepted"
+    expect accepted.text_at("accepted_at").starts_with("2027-01-10T12:00")
+    expect accepted.json_at("released_at") == "null"
+    expect refusal(scenes.accept(ann, booking)) == "already_accepted"
+    expect refusal(scenes.release(gus, booking)) == "already_accepted"
+    expect market.placed_and_held() == (0, 3)
+
+    set_clock("2027-02-10T23:59:59")
+    released = scenes.release(ann, booking)
+    expect released.status() == 200 and released.text_at("status") == "released"
+    expect released.text_at("accepted_at") == accepted.text_at("accepted_at")
+    expect released.text_at("released_at").starts_with("2027-02-10T23:59:59")
+    expect market.placed_and_held() == (0, 0)
+    expect refusal(scenes.accept(ann, booking)) == "booking_closed"
+    for party in [ann, gus] {
+      expect refusal(scenes.release(party, booking)) == "booking_closed"
+    }
+
+    set_clock("2027-02-11T00:00:00")
+    expect gus.get("/bookings").json_at("items.0") == released.body
+  })
+}
+
+test "either party can release an offer, and nobody can accept or release a closed booking" {
+  with_server(() => {
+    market = new_market(5)
+    (ann, gus) = (market.ann.keeper, market.gus)
+    for party in [ann, gus] {
+      booking = created(market.book(market.ann, 5))
+      released = scenes.release(party, booking)
+      expect released.text_at("status") == "released" and released.json_at("accepted_at") == "null"
+      expect refusal(scenes.accept(ann, booking)) == "booking_closed"
+    }
+
+    lapsed = [created(market.book(market.ann, 1)), market.agree(market.ann, 1)]
+    set_clock("2027-02-11T00:00:00")
+    for booking in lapsed {
+      expect refusal(scenes.accept(ann, booking)) == "booking_closed"
+      for party in [ann, gus] {
+        expect refusal(scenes.release(party, booking)) == "booking_closed"
+      }
+
+      expect market.shown(booking, "status") == `"closed"`
+    }
+  })
+}
+
+test "only its beekeeper accepts a booking, and only its parties release it" {
+  with_server(() => {
+    market = new_market(4)
+    booking = created(market.book(market.ann, 2))
+    (bo, gil, admin) = (market.bo.keeper, join("Gil", :grower), scenes.admin())
+    expect [bo, market.gus, market.ida, admin].map(it => scenes.accept(it, booking).status())
+      == [404, 403, 403, 403]
+    expect [bo, gil, market.ida, admin].map(it => scenes.release(it, booking).status())
+      == [404, 404, 403, 403]
+    expect market.shown(booking, "status") == `"offered"`
+  })
+}
+
+test "a contract can't be withdrawn while a booking is accepted, and takes the others with it" {
+  with_server(() => {
+    market = new_market(4)
+    booking = market.agree(market.ann, 2)
+    _ = created(market.book(market.bo, 1))
+    expect refusal(market.withdraw()) == "has_bookings"
+    expect market.gus.delete("/contracts/{scenes.new_contract(market.gus)}").status() == 204
+
+    set_clock("2027-02-10T23:59:59")
+    expect refusal(market.withdraw()) == "has_bookings"
+    if each(true, false) {
+      expect scenes.release(market.ann.keeper, booking).status() == 200
+    } else {
+      set_clock("2027-02-11T00:00:00")
+    }
+
+    expect market.withdraw().status() == 204
+    for party in [market.ann.keeper, market.ida] { expect scenes.ids(party.get("/bookings")) == [] }
+  })
+}
+
+test "has_placements comes ahead of has_bookings" {
+  with_server(() => {
+    market = new_market(4)
+    _ = market.agree(market.ann, 2)
+    set_clock("2027-02-01T12:00:00")
+    _ = created(market.place(market.bo, 0))
+    expect refusal(market.withdraw()) == "has_placements"
+  })
+}

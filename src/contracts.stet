@@ -11,6 +11,7 @@ import server/row
 import server/row_ids { Id }
 import server/verbs { Verbs }
 import ./access { Bands, Contracts, Grower, Party }
+import ./bookings
 import ./inputs { Name, Paging }
 import ./pay { Band, Frames }
 
@@ -106,13 +107,17 @@ fn offer(grower: Grower, edit tx: Tx, new: NewContract) -> Created<Details> {
 }
 
 fn withdraw(grower: Grower, edit tx: Tx, id: Id<Contracts>) {
-  // This is the lock that a placement takes, so no hive can arrive in between.
-  contract = error.found(tx.find_for_update<Contract>(grower.contracts(), id))
+  // Under this lock, no hive can arrive and no booking can be accepted in between.
+  contract = access.lock_contract(edit tx, grower.party(), id)
 
   // A cancelled placement counts too, since its record has to stay.
   placed = grower.party().placements().where("contract_id = {id}")
   if tx.one<Int>("select id from {placed} limit 1") is not none {
     fail error.conflict("That contract has had hives on it.", code: "has_placements")
+  }
+
+  if bookings.any_is_accepted(edit tx, grower, id, time.date(Clock.now())) {
+    fail error.conflict("That contract has an accepted booking.", code: "has_bookings")
   }
 
   tx.delete(grower.contracts(), contract)

@@ -71,7 +71,20 @@ claim before bookings.record(_, _, contract, tally, _, now) inside db.change {
   }
 }
 
+// So are an acceptance and a release, on the time and the booking.
+claim before bookings.record_acceptance(_, _, booking, now) inside db.change {
+  bookings.was_read_under_lock(booking)
+    and after access.lock_contract returned _ { Clock.now returned now }
+}
+
+claim before bookings.record_release(_, _, booking, now) inside db.change {
+  bookings.was_read_under_lock(booking)
+    and after access.lock_contract returned _ { Clock.now returned now }
+}
+
 claim never uses access.Grower.bookings except [bookings.record]
+claim never uses access.Beekeeper.bookings except [bookings.record_acceptance]
+claim never uses access.Trader.bookings except [bookings.record_release]
 
 fn add_routes(edit router: http.Router<Text>) {
   accounts.add_routes(edit router)

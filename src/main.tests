@@ -81,6 +81,36 @@ test "a cancellation whose reply is lost can be sent again under its key" {
   })
 }
 
+test "an offer, an acceptance or a release whose reply is lost can be sent again, and is made once" {
+  set_time_limit(2m)
+  with_server(() => {
+    market = scenes.new_market(4)
+    gus = market.gus.with_header("idempotency-key", "offer")
+    accepting = market.ann.keeper.with_header("idempotency-key", "accept")
+    releasing = market.ann.keeper.with_header("idempotency-key", "release")
+    lost = each(0..3)
+
+    if lost == 0 {
+      _ = simulate(only: [:lost_reply], () => scenes.book(gus, market.contract, 1, 2))
+    }
+
+    booking = created(scenes.book(gus, market.contract, 1, 2))
+    expect market.placed_and_held() == (0, 2)
+
+    if lost == 1 {
+      _ = simulate(only: [:lost_reply], () => scenes.accept(accepting, booking))
+    }
+
+    expect scenes.accept(accepting, booking).text_at("status") == "accepted"
+
+    if lost == 2 {
+      _ = simulate(only: [:lost_reply], () => scenes.release(releasing, booking))
+    }
+
+    expect scenes.release(releasing, booking).text_at("status") == "released"
+  })
+}
+
 // A customer is a grower and the beekeeper who supplies them. Inspectors serve everyone.
 fn set_up(name: Str) -> Customer {
   (yard, grower) = (new_yard(name), join("{name} farms", :grower))
@@ -95,7 +125,12 @@ fn set_up(name: Str) -> Customer {
   _ = created(sample(inspector, created(yard.place(contract, yard.hives[3])), 1))
   _ = inspector.post("/quarantines/{new_quarantine(inspector, yard.apiary)}/lift", "")
   _ = grower.delete("/contracts/{new_contract(grower)}")
-  _ = created(scenes.book(grower, new_contract(grower), yard.keeper_id, 1))
+
+  // Of these bookings, one is left offered, one accepted and one released.
+  booked = new_contract(grower, hive_count: 9)
+  offers = List.filled_by(3, _ => created(scenes.book(grower, booked, yard.keeper_id, 1)))
+  _ = scenes.accept(yard.keeper, offers[1])
+  _ = scenes.release(grower, offers[2])
   Customer {
     people: [yard.keeper, grower],
     staff: [inspector, scenes.admin()],

@@ -1,9 +1,10 @@
-// When a hive may be placed, inspected or replaced, a placement cancelled, and slots booked. These
-// decide from facts that a route has read under its locks.
+// When a hive may be placed, inspected or replaced, a placement cancelled, and a booking offered,
+// accepted or released. These decide from facts that a route has read under its locks.
 import error
 import sql { Row }
 import time { Date }
 import ./access { Tally }
+import ./bookings { Booking }
 import ./contracts { Contract }
 import ./placements { Placement }
 
@@ -24,6 +25,8 @@ pub table Refusal    | message: error.Sentence {
   already_inspected  | "That hive has been inspected."
   too_late           | "A placement can only be cancelled in its first 24 hours."
   overbooked         | "That contract has too few spare slots."
+  booking_closed     | "That booking has been released, or its last day has passed."
+  already_accepted   | "That booking has been accepted."
 }
 
 pub fn Refusal.to_error(self) -> error.Error { error.conflict(@message, code: "{self}") }
@@ -157,4 +160,30 @@ pub fn check_offer(contract: Contract, tally: Tally, hive_count: Int, due_on: Da
 
   spare = contract.hive_count - tally.filled - tally.held
   if hive_count > spare { fail Refusal.overbooked.to_error() }
+}
+
+pub spec fn is_open(booking: Booking, today: Date) -> Bool {
+  booking.released_at is none and today <= booking.due_on
+}
+
+pub fn acceptance_refusal(booking: Booking, today: Date) -> Refusal? {
+  claim (result is none) == (is_open(booking, today) and booking.accepted_at is none)
+
+  match booking.status_on(today) {
+    :offered => none
+    :accepted => :already_accepted
+    :released | :closed => :booking_closed
+  }
+}
+
+pub fn release_refusal(booking: Booking, caller_id: Int, today: Date) -> Refusal? {
+  claim (result is none)
+    == (is_open(booking, today)
+      and (booking.accepted_at is none or caller_id == booking.beekeeper_id))
+
+  match booking.status_on(today) {
+    :accepted if caller_id != booking.beekeeper_id => :already_accepted
+    :offered | :accepted => none
+    :released | :closed => :booking_closed
+  }
 }

@@ -142,6 +142,14 @@ pub fn book(
   grower.post("/contracts/{contract}/bookings", body)
 }
 
+pub fn accept(client: TestClient, booking: Int) -> Reply {
+  client.post("/bookings/{booking}/accept", "")
+}
+
+pub fn release(client: TestClient, booking: Int) -> Reply {
+  client.post("/bookings/{booking}/release", "")
+}
+
 // Two beekeepers, an inspector, and Gus's spring contract, whose `deliver_by` is 10 February.
 pub data Market { ann: Yard, bo: Yard, gus: TestClient, ida: TestClient, contract: Int }
 
@@ -157,6 +165,15 @@ pub fn new_market(hive_count: Int) -> Market {
 pub fn Market.book(self, yard: Yard, count: Int, due_on: Str? = none) -> Reply {
   book(@gus, @contract, yard.keeper_id, count, due_on)
 }
+
+// Returns the id of a new booking that its beekeeper has accepted.
+pub fn Market.agree(self, yard: Yard, count: Int, due_on: Str? = none) -> Int {
+  booking = created(@book(yard, count, due_on))
+  expect accept(yard.keeper, booking).status() == 200
+  booking
+}
+
+pub fn Market.withdraw(self) -> Reply { @gus.delete("/contracts/{@contract}") }
 
 pub fn Market.place(self, yard: Yard, at: Int) -> Reply { yard.place(@contract, yard.hives[at]) }
 
