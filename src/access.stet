@@ -319,7 +319,9 @@ pub type Placements {}
 
 Placements is tables.Shared {
   name = "placement"
-  fixed = ["contract_id", "slot", "beekeeper_id", "hive_id", "placed_at", "replaces_id"]
+  fixed = [
+    "contract_id", "slot", "beekeeper_id", "hive_id", "placed_at", "replaces_id", "booking_id",
+  ]
 }
 
 pub Placements is row_ids.Table {
@@ -366,24 +368,49 @@ fn highest_filled_slot(id: Id<Contracts>) -> sql.Rows<SlotNumber> {
 // The rest of a contract's slots are spare.
 pub data Tally is Row { filled: Int, held: Int }
 
-pub fn tally(edit tx: Tx, id: Id<Contracts>, today: Date) -> Tally {
-  row.required(tx.one<Tally>("""
-    select
-      highest.slot - (
-        select count(*) from {EmptiedSlots.rows()} gap
-        where gap.contract_id = {id} and gap.slot < highest.slot
-      ) as filled,
-      (select coalesce(sum(hive_count - delivered), 0) from {holding(id, today)}) as held
-    from {highest_filled_slot(id)} highest
-    """))
+fn tally_of(id: Id<Contracts>, today: Date) -> sql.Rows<Tally> {
+  """
+    select booked.held, highest.slot - (
+      select count(*) from {EmptiedSlots.rows()} gap
+      where gap.contract_id = {id} and gap.slot < highest.slot
+    ) as filled
+    from {highest_filled_slot(id)} highest,
+      (select coalesce(sum(hive_count - delivered), 0) as held from {holding(id, today)}) booked
+    """
 }
 
-// This is past the contract's hive count if the contract is full.
-pub fn lowest_free_slot(edit tx: Tx, id: Id<Contracts>) -> Int {
-  row.required(tx.one<Int>("""
-    select coalesce(
-      (select min(slot) from {EmptiedSlots.rows()} where contract_id = {id}),
-      (select slot + 1 from {highest_filled_slot(id)} highest))
+pub fn tally(edit tx: Tx, id: Id<Contracts>, today: Date) -> Tally {
+  row.required(tx.one<Tally>("select * from {tally_of(id, today)} tally"))
+}
+
+// What a contract has for a beekeeper's next hive.
+pub data Opening is Row {
+  // The lowest free slot, which is past the hive count if the contract is full.
+  slot: Int,
+
+  // Of their accepted bookings that still hold a slot, the earliest due and then the oldest.
+  booking_id: Id<Bookings>?,
+
+  // The slots that are filled or held. They're only counted if some are held and there's no booking
+  // to draw on, since any free slot will do otherwise.
+  taken: Int?,
+}
+
+pub fn opening(edit tx: Tx, keeper: Beekeeper, id: Id<Contracts>, today: Date) -> Opening {
+  row.required(tx.one<Opening>("""
+    select
+      coalesce(
+        (select min(slot) from {EmptiedSlots.rows()} where contract_id = {id}), highest.slot + 1
+      ) as slot,
+      drawn.id as booking_id,
+      (
+        select tally.filled + tally.held from {tally_of(id, today)} tally
+        where drawn.id is null and tally.held > 0
+      ) as taken
+    from {highest_filled_slot(id)} highest left join (
+      select id from {holding(id, today)}
+      where beekeeper_id = {keeper.id} and accepted_at is not null order by due_on, id limit 1
+    ) drawn on true
     """))
 }
 

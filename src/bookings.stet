@@ -165,3 +165,8 @@ fn record_release(edit tx: Tx, trader: Trader, booking: Booking, now: Moment) ->
   tx.must_change("update {trader.bookings()} set released_at = {now} where id = {booking.id}")
   find(edit tx, trader.party(), booking.id)
 }
+
+// Counts a placement that's being saved, or with -1, one that's being cancelled.
+pub fn add_delivered(edit tx: Tx, keeper: Beekeeper, id: Id<Bookings>, change: Int) {
+  tx.must_change("update {keeper.bookings()} set delivered = delivered + {change} where id = {id}")
+}

@@ -322,5 +322,17 @@ pub Migrations is db.Schema {
           where released_at is null and not is_filled
         """,
     ).block_rollback(),
+    db.step(
+      "add_placement_booking_id",
+      """
+        alter table placement
+          add column booking_id bigint,
+          add constraint placement_draws_on_own_booking
+            foreign key (beekeeper_id, contract_id, booking_id)
+            references booking (beekeeper_id, contract_id, id),
+          add constraint replacement_has_no_booking
+            check (booking_id is null or replaces_id is null)
+        """,
+    ),
   ]
 }

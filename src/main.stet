@@ -24,9 +24,9 @@ import ./quarantines
 
 // A placement is judged on the contract, the slot, the hive and the time as they were read under
 // their locks, in the transaction that saves it. The contract's lock comes first.
-claim before placements.record(_, _, contract, position, hive, now) inside db.change {
+claim before placements.record(_, keeper, contract, position, hive, now) inside db.change {
   access.lock_contract returned contract
-    and placements.was_chosen_under_lock(position, contract)
+    and placements.was_chosen_under_lock(position, keeper, contract, time.date(now))
     and after access.lock_contract returned _ {
       placements.lock_hive(contract_id: contract.id) returned hive
     }
@@ -83,8 +83,14 @@ claim before bookings.record_release(_, _, booking, now) inside db.change {
 }
 
 claim never uses access.Grower.bookings except [bookings.record]
-claim never uses access.Beekeeper.bookings except [bookings.record_acceptance]
+
+claim never uses access.Beekeeper.bookings except [
+  bookings.record_acceptance,
+  bookings.add_delivered,
+]
+
 claim never uses access.Trader.bookings except [bookings.record_release]
+claim never uses bookings.add_delivered except [placements.record, placements.record_cancellation]
 
 fn add_routes(edit router: http.Router<Text>) {
   accounts.add_routes(edit router)

@@ -116,6 +116,7 @@ fn set_up(name: Str) -> Customer {
   (yard, grower) = (new_yard(name), join("{name} farms", :grower))
   inspector = join("inspector {yard.apiary}", :inspector)
   contract = new_contract(grower)
+  _ = scenes.accept(yard.keeper, created(scenes.book(grower, contract, yard.keeper_id, 2)))
   weak = created(yard.place(contract, yard.hives[0]))
   _ = created(sample(inspector, weak, 1))
   _ = created(yard.replace(weak, yard.hives[1]))

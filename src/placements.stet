@@ -9,7 +9,8 @@ import server/http { Created }
 import server/row
 import server/row_ids { Id }
 import server/verbs { Verbs }
-import ./access { Apiaries, Beekeeper, Contracts, Hives, Party, Placements }
+import ./access { Apiaries, Beekeeper, Bookings, Contracts, Hives, Opening, Party, Placements }
+import ./bookings
 import ./contracts { Contract }
 import ./inputs { Paging }
 import ./pay { Frames }
@@ -36,6 +37,7 @@ pub data Placement is Row {
   latest_frames: Frames?,
   replaces_id: Id<Placements>?,
   replaced_by_id: Id<Placements>?,
+  booking_id: Id<Bookings>?,
 }
 
 Placement is json.Json { writes_null = true }
@@ -46,7 +48,7 @@ fn seen_by(party: Party) -> sql.Rows<Placement> {
   """
     select placement.id, placement.contract_id, placement.slot, placement.beekeeper_id,
       placement.hive_id, hive.tag as hive_tag, hive.apiary_id, placement.placed_at,
-      placement.cancelled_at, placement.replaces_id,
+      placement.cancelled_at, placement.replaces_id, placement.booking_id,
       exists (
         select 1 from {access.quarantined()} closed where closed.apiary_id = hive.apiary_id
       ) as apiary_is_quarantined,
@@ -103,13 +105,13 @@ fn place(
 ) -> Created<Placement> {
   contract = access.lock_contract(edit tx, keeper.party(), id)
   hive = lock_hive(edit tx, keeper, new.hive_id, contract.id)
-  slot = access.lowest_free_slot(edit tx, contract.id)
   now = Clock.now()
-  if rules.placement_refusal(contract, slot, hive.offered, time.date(now)) is some(refusal) {
+  opening = access.opening(edit tx, keeper, contract.id, time.date(now))
+  if rules.placement_refusal(contract, opening, hive.offered, time.date(now)) is some(refusal) {
     fail refusal.to_error()
   }
 
-  Created(record(edit tx, keeper, contract, :next_slot(slot), hive, now))
+  Created(record(edit tx, keeper, contract, :next_slot(opening), hive, now))
 }
 
 fn replace_hive(
@@ -193,13 +195,19 @@ fn read_offered(
     """))
 }
 
-pub type Position = next_slot(Int) | in_place_of(Placement)
+pub type Position = next_slot(Opening) | in_place_of(Placement)
 
-// The slot is the contract's lowest free one, or that of one of its hives, as read under its lock.
-pub spec fn was_chosen_under_lock(position: Position, contract: Contract) -> Bool {
+// The position is the beekeeper's opening that day, or one of the contract's hives, as read under
+// its lock.
+pub spec fn was_chosen_under_lock(
+  position: Position,
+  keeper: Beekeeper,
+  contract: Contract,
+  today: Date,
+) -> Bool {
   match position {
     :next_slot(next) => after access.lock_contract returned _ {
-      access.lowest_free_slot(id: contract.id) returned next
+      access.opening(_, keeper, contract.id, today) returned next
     }
     :in_place_of(weak) => was_read_under_lock(weak, contract)
   }
@@ -216,20 +224,23 @@ fn record(
 ) -> Placement {
   proved require rules.is_running(contract, time.date(now))
   proved require rules.is_available(hive.offered, time.date(now))
-  proved require if position is :next_slot(next) { next <= contract.hive_count }
+  proved require if position is :next_slot(next) { next.slot <= contract.hive_count }
+  proved require if position is :next_slot(next) { rules.is_booked_or_spare(contract, next) }
   proved require if position is :next_slot(_) { time.date(now) <= contract.deliver_by }
   proved require if position is :in_place_of(weak) { rules.is_replaceable(contract, weak) }
 
-  (slot, replaces_id): (Int, Id<Placements>?) = match position {
-    :next_slot(next) => (next, none)
-    :in_place_of(weak) => (weak.slot, weak.id)
+  (slot, replaces_id, booking_id): (Int, Id<Placements>?, Id<Bookings>?) = match position {
+    :next_slot(next) => (next.slot, none, next.booking_id)
+    :in_place_of(weak) => (weak.slot, weak.id, none)
   }
 
   if position is :next_slot(_) { access.mark_slot_filled(edit tx, contract.id, slot) }
+  if booking_id is some(drawn) { bookings.add_delivered(edit tx, keeper, drawn, 1) }
   id = row.required(tx.execute_one<Int>("""
     insert into {keeper.placements()}
-      (contract_id, slot, beekeeper_id, hive_id, placed_at, replaces_id)
-    values ({contract.id}, {slot}, {keeper.id}, {hive.id}, {now}, {replaces_id}) returning id
+      (contract_id, slot, beekeeper_id, hive_id, placed_at, replaces_id, booking_id)
+    values ({contract.id}, {slot}, {keeper.id}, {hive.id}, {now}, {replaces_id}, {booking_id})
+    returning id
     """))
 
   row.required(tx.find<Placement>(seen_by(keeper.party()), id))
@@ -250,5 +261,6 @@ fn record_cancellation(
 
   tx.must_change("update {keeper.placements()} set cancelled_at = {now} where id = {mistake.id}")
   access.mark_slot_emptied(edit tx, contract.id, mistake.slot)
+  if mistake.booking_id is some(drawn) { bookings.add_delivered(edit tx, keeper, drawn, -1) }
   find(edit tx, keeper.party(), mistake.id)
 }

@@ -3,7 +3,7 @@
 import error
 import sql { Row }
 import time { Date }
-import ./access { Tally }
+import ./access { Opening, Tally }
 import ./bookings { Booking }
 import ./contracts { Contract }
 import ./placements { Placement }
@@ -27,6 +27,7 @@ pub table Refusal    | message: error.Sentence {
   overbooked         | "That contract has too few spare slots."
   booking_closed     | "That booking has been released, or its last day has passed."
   already_accepted   | "That booking has been accepted."
+  slots_reserved     | "That contract's free slots are all held by bookings."
 }
 
 pub fn Refusal.to_error(self) -> error.Error { error.conflict(@message, code: "{self}") }
@@ -59,9 +60,14 @@ fn hive_refusal(hive: Offered, today: Date) -> Refusal? {
   none
 }
 
+pub spec fn is_booked_or_spare(contract: Contract, opening: Opening) -> Bool {
+  opening.booking_id is not none
+    or (if opening.taken is some(taken) { taken + 1 <= contract.hive_count } else { true })
+}
+
 pub fn placement_refusal(
   contract: Contract,
-  free_slot: Int,
+  opening: Opening,
   hive: Offered,
   today: Date,
 ) -> Refusal? {
@@ -69,14 +75,17 @@ pub fn placement_refusal(
     == (is_running(contract, today)
       and today <= contract.deliver_by
       and is_available(hive, today)
-      and free_slot <= contract.hive_count)
+      and opening.slot <= contract.hive_count
+      and is_booked_or_spare(contract, opening))
   claim (result == some(:delivery_closed))
     == (is_running(contract, today) and today > contract.deliver_by)
 
   if date_refusal(contract, today) is some(refusal) { return refusal }
   if today > contract.deliver_by { return :delivery_closed }
   if hive_refusal(hive, today) is some(refusal) { return refusal }
-  if free_slot > contract.hive_count { return :contract_full }
+  if opening.slot > contract.hive_count { return :contract_full }
+  if opening.booking_id is not none { return none }
+  if opening.taken is some(taken) and taken >= contract.hive_count { return :slots_reserved }
   none
 }
 
