@@ -227,11 +227,14 @@ pub Contracts is row_ids.Table {
   fn column() -> row_ids.Column { Contracts.whole().ids_in("id") }
 }
 
-// A contract is an offer to every beekeeper.
+// A contract is an offer to every beekeeper, or if it's `booked_only`, to those ever booked on it.
 fn Party.lockable_contracts(self) -> sql.Writable<Contracts, sql.Everyone> {
   Contracts.rows().where(match @role {
     :grower => "grower_id = {@id}"
-    :beekeeper | :inspector => "true"
+    :beekeeper => """
+      not booked_only or exists (select 1 from {@bookings()} where booking.contract_id = contract.id)
+      """
+    :inspector => "true"
   })
 }
 

@@ -33,6 +33,7 @@ pub data Contract {
   deliver_by: Date,
   hive_count: HiveCount,
   min_frames: Frames,
+  booked_only: Bool,
 }
 
 pub Contract is Json
@@ -83,6 +84,7 @@ data NewContract is Json {
   hive_count: HiveCount,
   min_frames: Frames,
   bands: NewBands,
+  booked_only: Bool = false,
 }
   where starts_on <= ends_on, "can't end before it starts",
     starts_on <= (deliver_by else ends_on) <= ends_on, "deliver_by has to be one of its days"
@@ -93,10 +95,10 @@ fn offer(grower: Grower, edit tx: Tx, new: NewContract) -> Created<Details> {
   deliver_by = new.deliver_by else new.ends_on
   contract = row.required(tx.execute_one<Contract>("""
     insert into {grower.contracts()}
-      (grower_id, crop, starts_on, ends_on, deliver_by, hive_count, min_frames)
+      (grower_id, crop, starts_on, ends_on, deliver_by, hive_count, min_frames, booked_only)
     values (
       {grower.id}, {new.crop}, {new.starts_on}, {new.ends_on}, {deliver_by}, {new.hive_count},
-      {new.min_frames})
+      {new.min_frames}, {new.booked_only})
     returning *
     """))
 

@@ -334,5 +334,9 @@ pub Migrations is db.Schema {
             check (booking_id is null or replaces_id is null)
         """,
     ),
+    db.step(
+      "add_contract_booked_only",
+      "alter table contract add column booked_only boolean not null default false",
+    ).block_rollback(),
   ]
 }

@@ -129,3 +129,14 @@ test "a contract that was saved before deliver_by takes a placement on its last 
     expect ann.place(1, ann.hives[0]).int_at("slot") == 2
   })
 }
+
+test "a contract that was saved before bookings is open to all, and its spare slots can be booked" {
+  test_db.run(main.main, database.Migrations.steps[..old_step_count], inserts: [old_rows], () => {
+    gus = scenes.with_token("gus", scenes.admin().post("/accounts/1/token", "").text_at("token"))
+    shown = gus.get("/contracts/1")
+    expect shown.json_at("booked_only") == "false" and shown.int_at("hives_held") == 0
+    expect gus.get("/contracts/1/placements").json_at("items.0.booking_id") == "null"
+    expect refusal(scenes.book(gus, 1, 2, 40)) == "overbooked"
+    expect scenes.book(gus, 1, 2, 39).status() == 201
+  })
+}

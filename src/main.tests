@@ -147,7 +147,8 @@ fn set_up(name: Str) -> Customer {
 test "each route keeps customers apart" {
   set_time_limit(10m)
   access_test.run(with_server, set_up, [
-    // A contract is an offer to every beekeeper. contracts.tests keeps growers apart.
+    // These contracts are offers to every beekeeper. contracts.tests keeps growers apart, and
+    // privacy.tests covers those that are `booked_only`.
     :shared_reply("GET /contracts"),
     :shared("GET /contracts/:id"),
     :shared_input("GET /contracts/:id/placements", "id"),

@@ -226,6 +226,10 @@ fn record(
   proved require rules.is_available(hive.offered, time.date(now))
   proved require if position is :next_slot(next) { next.slot <= contract.hive_count }
   proved require if position is :next_slot(next) { rules.is_booked_or_spare(contract, next) }
+  proved require if position is :next_slot(next) and contract.booked_only {
+    next.booking_id is not none
+  }
+
   proved require if position is :next_slot(_) { time.date(now) <= contract.deliver_by }
   proved require if position is :in_place_of(weak) { rules.is_replaceable(contract, weak) }
 

@@ -92,3 +92,22 @@ test "a quarantine's reason is hidden from growers and from other beekeepers" {
     expect gus.post("/placements/{placed}/replacement", `{"hive_id":2}`).status() == 403
   })
 }
+
+test "a beekeeper who was never booked can't tell a booked_only contract from none" {
+  set_time_limit(5m)
+  two_worlds.run(with_server, worlds => {
+    (bo, gus) = (new_yard("bo"), join("gus", :grower))
+    open = new_contract(gus)
+    _ = created(scenes.book(gus, open, bo.keeper_id, 1))
+    _ = worlds.secretly(
+      owner: gus,
+      outsiders: [bo.keeper],
+      () => gus.post("/contracts", scenes.booked_only(terms())),
+    )
+
+    expect bo.keeper.get("/contracts/{open + 1}").status() == 404
+    expect bo.keeper.get("/contracts/{open + 1}/placements").status() == 404
+    expect bo.place(open + 1, bo.hives[0]).status() == 404
+    expect bo.replace(created(bo.place(open, bo.hives[0])), bo.hives[1]).status() == 409
+  })
+}

@@ -28,6 +28,7 @@ pub table Refusal    | message: error.Sentence {
   booking_closed     | "That booking has been released, or its last day has passed."
   already_accepted   | "That booking has been accepted."
   slots_reserved     | "That contract's free slots are all held by bookings."
+  not_booked         | "That contract only takes hives under an accepted booking."
 }
 
 pub fn Refusal.to_error(self) -> error.Error { error.conflict(@message, code: "{self}") }
@@ -76,7 +77,8 @@ pub fn placement_refusal(
       and today <= contract.deliver_by
       and is_available(hive, today)
       and opening.slot <= contract.hive_count
-      and is_booked_or_spare(contract, opening))
+      and is_booked_or_spare(contract, opening)
+      and (opening.booking_id is not none or not contract.booked_only))
   claim (result == some(:delivery_closed))
     == (is_running(contract, today) and today > contract.deliver_by)
 
@@ -85,6 +87,7 @@ pub fn placement_refusal(
   if hive_refusal(hive, today) is some(refusal) { return refusal }
   if opening.slot > contract.hive_count { return :contract_full }
   if opening.booking_id is not none { return none }
+  if contract.booked_only { return :not_booked }
   if opening.taken is some(taken) and taken >= contract.hive_count { return :slots_reserved }
   none
 }

@@ -84,6 +84,8 @@ pub fn spring_terms(hive_count: Int, deliver_by: Str? = none) -> Text {
   terms(hive_count, "2027-02-01", "2027-03-15", bands, deliver_by: deliver_by)
 }
 
+pub fn booked_only(body: Str) -> Text { body.replace(`"crop"`, `"booked_only":true,"crop"`) }
+
 pub fn new_contract(grower: TestClient, hive_count: Int = 3) -> Int {
   created(grower.post("/contracts", terms(hive_count)))
 }
@@ -154,11 +156,12 @@ pub fn release(client: TestClient, booking: Int) -> Reply {
 pub data Market { ann: Yard, bo: Yard, gus: TestClient, ida: TestClient, contract: Int }
 
 // This sets the clock to 10 January.
-pub fn new_market(hive_count: Int) -> Market {
+pub fn new_market(hive_count: Int, is_booked_only: Bool = false) -> Market {
   set_clock("2027-01-10T12:00:00")
   (ann, bo) = (new_yard("Ann"), new_yard("Bo"))
   (gus, ida) = (join("Gus", :grower), join("Ida", :inspector))
-  contract = created(gus.post("/contracts", spring_terms(hive_count, "2027-02-10")))
+  body = spring_terms(hive_count, "2027-02-10")
+  contract = created(gus.post("/contracts", if is_booked_only { booked_only(body) } else { body }))
   Market { ann, bo, gus, ida, contract }
 }
 
