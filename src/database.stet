@@ -338,5 +338,53 @@ pub Migrations is db.Schema {
       "add_contract_booked_only",
       "alter table contract add column booked_only boolean not null default false",
     ).block_rollback(),
+    db_rules.on_update(
+      "booking_only_moves_forward",
+      "booking",
+      """
+        new.id = old.id and new.contract_id = old.contract_id and new.offered_at = old.offered_at
+          and new.beekeeper_id = old.beekeeper_id and new.hive_count = old.hive_count
+          and new.due_on = old.due_on
+          and (new.accepted_at is not distinct from old.accepted_at
+            or old.accepted_at is null and old.released_at is null)
+          and (new.released_at is not distinct from old.released_at or old.released_at is null)
+        """,
+    ),
+    db_rules.on_delete(
+      "booking_lasts_as_long_as_contract",
+      "booking",
+      "not exists (select 1 from contract where id = old.contract_id)",
+    ),
+    db_rules.on_update(
+      "placement_keeps_booking",
+      "placement",
+      "new.booking_id is not distinct from old.booking_id",
+    ),
+    db_rules.on_insert(
+      "booking_fits_contract",
+      "booking",
+      """
+        exists (
+          select 1 from contract
+          where id = new.contract_id and new.hive_count <= hive_count
+            and new.due_on between starts_on and deliver_by)
+        """,
+    ),
+
+    // No rule adds up filled and held slots, since that would slow every placement.
+    db_rules.on_insert(
+      "new_slot_fits_booking",
+      "placement",
+      """
+        new.replaces_id is not null
+          or new.booking_id is null
+            and not (select booked_only from contract where id = new.contract_id)
+          or exists (
+            select 1 from booking
+            where contract_id = new.contract_id and id = new.booking_id
+              and accepted_at is not null and released_at is null
+              and due_on >= (new.placed_at at time zone 'UTC')::date)
+        """,
+    ),
   ]
 }

@@ -260,3 +260,81 @@ test "the database takes one of a cancellation and an inspection, even without t
     expect refusals[0] == "" and refusals[1].contains("cancelled_hive_has_no_inspection")
   })
 }
+
+fn offer(count: Int, due_on: Str = "2027-02-10") -> sql.Statement {
+  """
+    insert into booking (contract_id, beekeeper_id, hive_count, due_on, offered_at)
+    values (1, 1, {count}, {due_on}::text::date, now())
+    """
+}
+
+test "the database refuses a booking that doesn't fit its contract, or is changed once it's closed" {
+  with_server(() => {
+    _ = scenes.new_market(5)
+    for statement in [offer(6), offer(1, "2027-01-31"), offer(1, "2027-02-11")] {
+      expect_refused("booking_fits_contract", statement)
+    }
+
+    send(offer(5, "2027-02-01"))
+    scenes.set_clock("2027-02-02T00:00:00")
+    expect_refused("booking_closes_when_due", offer(1, "2027-02-01"))
+    expect_refused("booking_closes_when_due", "update booking set accepted_at = now()")
+    expect_refused("booking_closes_when_due", "update booking set released_at = now()")
+  })
+}
+
+fn delivery(booking: Int, hive: Int, replaces: Int? = none) -> sql.Statement {
+  """
+    insert into placement (contract_id, slot, beekeeper_id, hive_id, placed_at, booking_id, replaces_id)
+    select 1, 1, beekeeper_id, id, now(), {booking}, {replaces} from hive where id = {hive}
+    """
+}
+
+test "the database lets a placement draw only on its own beekeeper's accepted booking" {
+  with_server(() => {
+    market = scenes.new_market(9, is_booked_only: true)
+    (ann, hive, rule) = (market.ann, market.ann.hives[0], "new_slot_fits_booking")
+    (offered, closed) = (created(market.book(ann, 1)), market.agree(ann, 1, "2027-02-01"))
+    (released, accepted) = (market.agree(ann, 1), market.agree(ann, 1))
+    expect scenes.release(ann.keeper, released).status() == 200
+
+    scenes.set_clock("2027-02-02T00:00:00")
+    expect_refused(rule, placement(market.contract, 1, hive))
+    for booking in [offered, closed, released] { expect_refused(rule, delivery(booking, hive)) }
+    expect_refused("placement_draws_on_own_booking", delivery(accepted, market.bo.hives[0]))
+
+    placed = created(market.place(ann, 0))
+    expect_refused("replacement_has_no_booking", delivery(accepted, ann.hives[1], placed))
+    expect_refused("booking_is_not_overdrawn", "update booking set delivered = delivered + 1")
+    expect_refused(
+      "placement_keeps_booking",
+      "update placement set booking_id = null, cancelled_at = now()",
+    )
+  })
+}
+
+test "the database refuses to change a booking's terms, or to undo an acceptance or a release" {
+  with_server(() => {
+    market = scenes.new_market(9)
+    other = new_contract(market.gus)
+    (accepted, released) = (market.agree(market.ann, 2), created(market.book(market.ann, 2)))
+    expect scenes.release(market.gus, released).status() == 200
+    changes: List<(Int, sql.Fragment<Change>)> = [
+      (accepted, "id = 9"),
+      (accepted, "contract_id = {other}"),
+      (accepted, "beekeeper_id = {market.bo.keeper_id}"),
+      (accepted, "hive_count = 1"),
+      (accepted, "due_on = due_on - 1"),
+      (accepted, "offered_at = accepted_at"),
+      (accepted, "accepted_at = null"),
+      (released, "accepted_at = now()"),
+      (released, "released_at = null"),
+    ]
+
+    for (id, change) in changes {
+      expect_refused("booking_only_moves_forward", "update booking set {change} where id = {id}")
+    }
+
+    expect_refused("booking_lasts_as_long_as_contract", "delete from booking")
+  })
+}
