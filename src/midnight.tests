@@ -104,3 +104,33 @@ test "no report that says a contract has ended ever changes" {
     expect Set.of(statuses) == Set.of([if write == :cancellation { 200 } else { 201 }, 409])
   })
 }
+
+test "a booking's slots go to nobody else until midnight, and none draws on it afterward" {
+  with_server(() => {
+    market = scenes.new_market(4)
+    booking = market.agree(market.ann, 4, "2027-02-05")
+    move_to_end_of("2027-02-05", 250ms)
+    replies = tasks.map_index(8, i => {
+      scenarios.wait(60ms * i)
+      market.place(if i % 2 == 0 { market.ann } else { market.bo }, i / 2)
+    })
+
+    var drawn = 0
+    for i, reply in replies {
+      if reply.status() != 201 {
+        code = scenes.refusal(reply)
+        expect code == "contract_full" or (i % 2 == 1 and code == "slots_reserved")
+      } else if reply.text_at("placed_at").starts_with("2027-02-05") {
+        expect i % 2 == 0 and reply.int_at("booking_id") == booking
+        drawn += 1
+      } else {
+        expect reply.json_at("booking_id") == "null"
+      }
+    }
+
+    expect market.shown(booking, "delivered") == "{drawn}" and market.placed_and_held() == (4, 0)
+
+    // Otherwise the queue has missed midnight.
+    expect 0 < drawn < 4
+  })
+}

@@ -1,5 +1,5 @@
-// Pairs of requests that depend on the same hive or apiary. A proof shows that the locks are called
-// for, and these show that they work.
+// Pairs of requests that depend on the same hive, apiary or slot. A proof shows that the locks are
+// called for, and these show that they work.
 import keys
 import tasks
 import time
@@ -175,5 +175,94 @@ test "a slot that's cancelled twice at once is freed once, and taken by one of t
     expect outcomes[..2].sorted() == ["200 1", "already_cancelled"]
     expect outcomes[2..].sorted() == ["201 1", "contract_full", "contract_full", "contract_full"]
     expect gus.get("/contracts/{contract}").int_at("hives_placed") == 2
+  })
+}
+
+// Like `at_every_lead`, where each round has an empty contract for one hive, on 1 February.
+fn over_one_slot(play: fn(scenes.Market, Duration) -> Bool) {
+  with_server(() => {
+    var market = scenes.new_market(1), wins = List<Bool>()
+    scenes.set_clock("2027-02-01T12:00:00")
+    for ms in -60..=60 by 5 {
+      market.contract = created(market.gus.post("/contracts", scenes.spring_terms(1, "2027-02-10")))
+      wins.push(play(market, 1ms * ms))
+    }
+
+    expect wins.has(true) and wins.has(false)
+  })
+}
+
+fn outcome_of(reply: Reply) -> Text {
+  if reply.status() == 409 { refusal(reply) } else { "{reply.status()}" }
+}
+
+test "of two bookings for the last slot, one is taken" {
+  over_one_slot((market, lead) => {
+    outcomes =
+      race(lead, i => market.book(if i == 0 { market.ann } else { market.bo }, 1)).map(outcome_of)
+    expect outcomes.sorted() == ["201", "overbooked"] and market.placed_and_held() == (0, 1)
+    outcomes[0] == "201"
+  })
+}
+
+test "of a booking and a stranger's placement for the last slot, one is taken" {
+  over_one_slot((market, lead) => {
+    yard = add_yard(market.bo.keeper, "yard {market.contract}")
+    replies =
+      race(lead, i => if i == 0 { market.book(market.ann, 1) } else { market.place(yard, 0) })
+    is_booked = replies[0].status() == 201
+    expect replies.map(outcome_of)
+      == if is_booked { ["201", "slots_reserved"] } else { ["overbooked", "201"] }
+    expect market.placed_and_held() == if is_booked { (0, 1) } else { (1, 0) }
+    is_booked
+  })
+}
+
+test "of an acceptance and the grower's release, one is taken" {
+  over_one_slot((market, lead) => {
+    booking = created(market.book(market.ann, 1))
+    replies = race(lead, i => {
+      if i == 0 {
+        scenes.accept(market.ann.keeper, booking)
+      } else {
+        scenes.release(market.gus, booking)
+      }
+    })
+
+    is_accepted = replies[0].status() == 200
+    expect replies.map(outcome_of)
+      == if is_accepted { ["200", "already_accepted"] } else { ["booking_closed", "200"] }
+    expect market.placed_and_held() == if is_accepted { (0, 1) } else { (0, 0) }
+    is_accepted
+  })
+}
+
+test "of an acceptance and the contract's withdrawal, one is taken" {
+  over_one_slot((market, lead) => {
+    (ann, booking) = (market.ann.keeper, created(market.book(market.ann, 1)))
+    replies = race(lead, i => if i == 0 { scenes.accept(ann, booking) } else { market.withdraw() })
+    is_accepted = replies[0].status() == 200
+    expect replies.map(outcome_of)
+      == if is_accepted { ["200", "has_bookings"] } else { ["404", "204"] }
+    expect scenes.ids(ann.get("/bookings")).has(booking) == is_accepted
+    is_accepted
+  })
+}
+
+test "a placement that races its booking's release draws on it only if it came first" {
+  over_one_slot((market, lead) => {
+    yard = add_yard(market.ann.keeper, "yard {market.contract}")
+    booking = market.agree(yard, 1)
+    replies = race(lead, i => if i == 0 {
+      market.place(yard, 0)
+    } else {
+      scenes.release(yard.keeper, booking)
+    })
+
+    has_drawn = moment_at(replies[0], "placed_at") < moment_at(replies[1], "released_at")
+    expect replies[0].json_at("booking_id") == if has_drawn { "{booking}" } else { "null" }
+    expect replies[1].int_at("delivered") == if has_drawn { 1 } else { 0 }
+    expect market.placed_and_held() == (1, 0)
+    has_drawn
   })
 }
