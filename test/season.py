@@ -2,6 +2,7 @@
 """Runs a season on two copies of the built server that share a database, with requests that race.
 
 A tenth of the placements are cancelled and made again. Then every hive is found weak and replaced.
+A second contract is then filled under a booking, while a stranger tries for its slots.
 The argument is the contract's hive count. PROGRAM, PORT and an empty DATABASE_URL have to be set.
 """
 import datetime
@@ -9,6 +10,7 @@ import http.client
 import json
 import os
 import secrets
+import statistics
 import subprocess
 import sys
 import threading
@@ -146,6 +148,56 @@ def season():
     assert get(grower, f"/contracts/{contract}")["hives_placed"] == HIVES
 
 
+def booked_season():
+    keeper, stranger = join("Ann", "beekeeper"), join("Bo", "beekeeper")
+    grower = join("Gil", "grower")
+    today, week = datetime.date.today(), datetime.timedelta(7)
+    contract = "/contracts/%d" % add(grower, "/contracts", {
+        "crop": "Pears", "starts_on": str(today - week), "ends_on": str(today + week),
+        "hive_count": HIVES, "min_frames": 4, "bands": [{"min_frames": 4, "rate": 150}],
+    })["id"]
+    [ann] = [row["id"] for row in get(grower, "/beekeepers")["items"] if row["name"] == "Ann"]
+
+    # Each copy is asked twice to book the whole contract.
+    [booking] = accepted(at_once("bookings", 4, lambda i: call(
+        grower, "POST", f"{contract}/bookings", {"beekeeper_id": ann, "hive_count": HIVES}, i,
+    )), "overbooked")
+    assert call(keeper, "POST", f"/bookings/{booking['id']}/accept")[0] == 200
+
+    def new_hives(token, count):
+        apiary = add(token, "/apiaries", {"name": "Ridge"})["id"]
+        return at_once("hives", count, lambda i: add(
+            token, f"/apiaries/{apiary}/hives", {"tag": f"hive {i}"}, i)["id"])
+
+    hives, [unwanted] = new_hives(keeper, HIVES), new_hives(stranger, 1)
+
+    def deliver(i):
+        if i % 20 == 0:
+            reply = call(stranger, "POST", f"{contract}/placements", {"hive_id": unwanted}, i // 20)
+            assert not accepted([reply], "slots_reserved")
+        began = time.monotonic()
+        placement = add(keeper, f"{contract}/placements", {"hive_id": hives[i]}, i)
+        assert placement["booking_id"] == booking["id"]
+        return placement, time.monotonic() - began
+
+    placed, times = zip(*at_once("booked placements", HIVES, deliver))
+    assert sorted(placement["slot"] for placement in placed) == list(range(1, HIVES + 1))
+    assert get(grower, "/bookings")["items"][0]["delivered"] == HIVES
+
+    # A smaller booking is over too soon to show a trend.
+    if HIVES >= 20_000:
+        first, last = statistics.median(times[:5_000]), statistics.median(times[-5_000:])
+        print(f"a placement took {first * 1000:.0f} ms at first, and {last * 1000:.0f} ms at last")
+        assert last < 2 * first
+
+    assert call(keeper, "POST", f"/placements/{placed[0]['id']}/cancel")[0] == 200
+    shown = get(grower, contract)
+    assert (shown["hives_placed"], shown["hives_held"]) == (HIVES - 1, 1)
+    assert call(keeper, "POST", f"/bookings/{booking['id']}/release")[1]["delivered"] == HIVES - 1
+    latecomer = add(stranger, f"{contract}/placements", {"hive_id": unwanted})
+    assert latecomer["slot"] == placed[0]["slot"]
+
+
 servers = [
     subprocess.Popen(
         [os.environ["PROGRAM"]], env={**os.environ, "PORT": str(port), "ADMIN_TOKEN": ADMIN},
@@ -156,6 +208,7 @@ try:
     for port in PORTS:
         wait_until_up(port)
     season()
+    booked_season()
 finally:
     for server in servers:
         server.terminate()
