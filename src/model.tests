@@ -17,6 +17,7 @@ data Deal {
   hive_count: Int,
   min_frames: Int,
   bands: List<(Int, Int)>,
+  is_booked_only: Bool = false,
 }
 
 // No two share a minimum or a rate, so using another contract's terms changes an answer. A minimum
@@ -40,7 +41,18 @@ const deals: List<Deal> = [
     bands: [(3, 9_999), (8, 14_000)],
   },
   Deal { grower: 1, days: (2, 3), hive_count: 4, min_frames: 5, bands: [(5, 10_050), (7, 20_000)] },
+  Deal {
+    grower: 0,
+    days: (0, 3),
+    hive_count: 5,
+    min_frames: 6,
+    bands: [(1, 700)],
+    is_booked_only: true,
+  },
 ]
+
+// The contracts that need no booking come first.
+const open_deal_count = 4
 
 fn keeper_of(yard: Int) -> Int { yard / 2 }
 
@@ -54,12 +66,28 @@ data Placed {
   hive: Int,
   day: Int,
   replaces: Int?,
+  booking: Int? = none,
   seen: List<Seen> = [],
   is_cancelled: Bool = false,
 }
 
+data Booked {
+  id: Int,
+  deal: Int,
+  keeper: Int,
+  count: Int,
+  due: Int,
+  is_accepted: Bool = false,
+  is_released: Bool = false,
+}
+
 // Each quarantine that stands has its yard and its id.
-data Model { today: Int = 0, placed: List<Placed> = [], quarantines: List<(Int, Int)> = [] }
+data Model {
+  today: Int = 0,
+  placed: List<Placed> = [],
+  booked: List<Booked> = [],
+  quarantines: List<(Int, Int)> = [],
+}
 
 fn Model.has_ended(self, deal: Int) -> Bool { @today > deals[deal].days.1 }
 
@@ -72,6 +100,33 @@ fn Model.filling(self, deal: Int) -> List<Placed> {
   @placed
     .filter(it => it.deal == deal and it.replaces is none and not it.is_cancelled)
     .sorted_by(it => it.slot)
+}
+
+fn Model.status(self, booked: Booked) -> Text {
+  if booked.is_released { return "released" }
+  if @today > booked.due { return "closed" }
+  if booked.is_accepted { "accepted" } else { "offered" }
+}
+
+fn Model.is_over(self, booked: Booked) -> Bool { booked.is_released or @today > booked.due }
+
+fn Model.delivered(self, booked: Booked) -> Int {
+  @placed.count(it => it.booking == some(booked.id) and not it.is_cancelled)
+}
+
+fn Model.held(self, deal: Int) -> Int {
+  @booked.filter(it => it.deal == deal and not @is_over(it)).sum(it => it.count - @delivered(it))
+}
+
+fn Model.spare(self, deal: Int) -> Int {
+  deals[deal].hive_count - @filling(deal).size - @held(deal)
+}
+
+fn Model.booking_for(self, deal: Int, keeper: Int) -> Int? {
+  usable = @booked
+    .filter(it => it.deal == deal and it.keeper == keeper)
+    .filter(it => @status(it) == "accepted" and @delivered(it) < it.count)
+  usable.min_by(it => (it.due, it.id))?.id
 }
 
 // Each rule's code, and whether a request breaks it.
@@ -139,7 +194,8 @@ fn new_season() -> Season {
     deliver_by = deal.deliver_by.map(date_of)
     bands = deal.bands.map(band_json).join(",")
     body = terms(deal.hive_count, starts_on, ends_on, "[{bands}]", deal.min_frames, deliver_by)
-    created(growers[deal.grower].post("/contracts", body))
+    sent = if deal.is_booked_only { scenes.booked_only(body) } else { body }
+    created(growers[deal.grower].post("/contracts", sent))
   })
 
   keepers = [join("ann", :beekeeper), join("bo", :beekeeper)]
@@ -160,18 +216,79 @@ fn outcome(reply: Reply, rules: Rules, success: Int = 201) -> Int? {
 
 fn Season.place(edit self, deal: Int, yard: Int, pick: Int) {
   hive = @yards[yard].hives[pick]
+  was_booked = @model.booked.any(it => it.deal == deal and it.keeper == keeper_of(yard))
+  if deals[deal].is_booked_only and not was_booked {
+    expect @yards[yard].place(@contracts[deal], hive).status() == 404
+    return
+  }
+
   filled = @model.filling(deal).map(other => other.slot)
   is_closed = deals[deal].deliver_by is some(last_day) and @model.today > last_day
-  rules = first_of(
+  var rules = first_of(
     @model.date_rules(deal) + [("delivery_closed", is_closed)],
     @model.supply_rules(deal, yard, hive)
       + [("contract_full", filled.size >= deals[deal].hive_count)],
   )
 
+  booking = @model.booking_for(deal, keeper_of(yard))
+  if booking is none and not rules.any(rule => rule.1) {
+    rules = first_of([
+      ("not_booked", deals[deal].is_booked_only),
+      ("slots_reserved", @model.spare(deal) == 0),
+    ])
+  }
+
   id = outcome(@yards[yard].place(@contracts[deal], hive), rules) else return
   var slot = 1
   while filled.has(slot) { slot += 1 }
-  @model.placed.push(Placed { id, deal, slot, yard, hive, day: @model.today, replaces: none })
+  @model.placed.push(Placed {
+    id,
+    deal,
+    slot,
+    yard,
+    hive,
+    day: @model.today,
+    replaces: none,
+    booking,
+  })
+}
+
+// `pick` chooses among the days on which the booking may be due.
+fn Season.book(edit self, deal: Int, keeper: Int, count: Int, pick: Int) {
+  last_day = deals[deal].deliver_by else deals[deal].days.1
+  due = min(max(@model.today, deals[deal].days.0) + pick, last_day)
+  rules = first_of([
+    ("ended", @model.has_ended(deal)),
+    ("delivery_closed", @model.today > last_day),
+    ("overbooked", count > @model.spare(deal)),
+  ])
+
+  (grower, keeper_id) = (@growers[deals[deal].grower], @yards[keeper * 2].keeper_id)
+  reply = scenes.book(grower, @contracts[deal], keeper_id, count, date_of(due))
+  id = outcome(reply, rules) else return
+  @model.booked.push(Booked { id, deal, keeper, count, due })
+}
+
+fn Season.accept(edit self, at: Int) {
+  booked = @model.booked[at]
+  rules =
+    first_of([("booking_closed", @model.is_over(booked)), ("already_accepted", booked.is_accepted)])
+  reply = scenes.accept(@yards[booked.keeper * 2].keeper, booked.id)
+  _ = outcome(reply, rules, success: 200) else return
+  @model.booked[at].is_accepted = true
+}
+
+fn Season.release(edit self, at: Int, is_by_grower: Bool) {
+  booked = @model.booked[at]
+  rules = first_of([
+    ("booking_closed", @model.is_over(booked)),
+    ("already_accepted", booked.is_accepted and is_by_grower),
+  ])
+
+  (grower, keeper) = (@growers[deals[booked.deal].grower], @yards[booked.keeper * 2].keeper)
+  reply = scenes.release(if is_by_grower { grower } else { keeper }, booked.id)
+  _ = outcome(reply, rules, success: 200) else return
+  @model.booked[at].is_released = true
 }
 
 fn Season.inspect(edit self, at: Int, frames: Int) {
@@ -292,6 +409,7 @@ fn Season.expect_placements(self, deal: Int) {
     expect (listed.json_at("{path}.cancelled_at") != "null") == placed.is_cancelled
     expect listed.json_at("{path}.apiary_is_quarantined") == "{is_quarantined}"
     expect listed.json_at("{path}.latest_frames") == or_null(placed.seen.last()?.frames)
+    expect listed.json_at("{path}.booking_id") == or_null(placed.booking)
     expect listed.json_at("{path}.replaces_id") == or_null(placed.replaces)
     expect listed.json_at("{path}.replaced_by_id") == or_null(@model.replacement_of(placed)?.id)
   }
@@ -306,7 +424,7 @@ test "the server agrees with the model through a season" {
       for _ in 0..50 {
         size = season.model.placed.size
         match if size == 0 { 0 } else { rng.below(25) } {
-          0..=4 => season.place(rng.below(deals.size), rng.below(4), rng.below(4))
+          0..=4 => season.place(rng.below(open_deal_count), rng.below(4), rng.below(4))
           5..=11 =>
             season.inspect(rng.below(size), rng.below(if rng.below(2) == 0 { 5 } else { 12 }))
           12..=19 => season.replace(rng.below(size), rng.below(8))
@@ -327,5 +445,63 @@ test "the server agrees with the model through a season" {
     // A season that never reaches a replacement or a cancellation would test too little.
     expect season.model.placed.any(placed => placed.replaces is not none)
     expect season.model.placed.any(placed => placed.is_cancelled)
+  })
+}
+
+fn Season.expect_bookings(self, deal: Int) {
+  shown = @inspector.get("/contracts/{@contracts[deal]}")
+  expect shown.int_at("hives_held") == @model.held(deal)
+  expect shown.int_at("hives_placed") + shown.int_at("hives_held") <= deals[deal].hive_count
+
+  listed = @inspector.get("/bookings?contract_id={@contracts[deal]}")
+  expected = @model.booked.filter(booked => booked.deal == deal)
+  expect scenes.ids(listed) == expected.map(booked => booked.id)
+  for at, booked in expected {
+    expect listed.text_at("items.{at}.status") == @model.status(booked)
+    expect listed.int_at("items.{at}.delivered") == @model.delivered(booked)
+  }
+
+  if not deals[deal].is_booked_only { return }
+  for keeper in 0..2 {
+    agreed = expected.filter(it => it.keeper == keeper and it.is_accepted).sum(it => it.count)
+    expect @model.filling(deal).count(it => keeper_of(it.yard) == keeper) <= agreed
+  }
+}
+
+test "the server agrees with the model through a season with bookings" {
+  set_time_limit(5m)
+  seed = each(u64(1), 2, 3, 4, 5, 6)
+  with_server(() => {
+    var season = new_season(), rng = random.new(seed)
+    for _ in 0..5 {
+      for _ in 0..70 {
+        (placed, booked) = (season.model.placed.size, season.model.booked.size)
+        deal = rng.below(deals.size)
+        match rng.below(25) {
+          0..=5 => season.book(deal, rng.below(2), 1 + rng.below(2), rng.below(3))
+          6..=9 if booked > 0 => season.accept(booked - 1)
+          10 if booked > 0 => season.accept(rng.below(booked))
+          11..=12 if booked > 0 => season.release(rng.below(booked), rng.below(2) == 0)
+          13..=14 if placed > 0 => season.cancel(placed - 1 - rng.below(min(placed, 3)))
+          15 if placed > 0 => {
+            at = rng.below(placed)
+            season.inspect(at, rng.below(5))
+            season.replace(at, rng.below(8))
+          }
+          else => season.place(deal, rng.below(4), rng.below(4))
+        }
+
+        season.expect_bookings(deal)
+      }
+
+      for deal in 0..deals.size { season.expect_placements(deal) }
+      for grower in 0..2 { season.expect_report(grower) }
+      scenes.pass_days(1)
+      season.model.today += 1
+    }
+
+    // A season that never draws on a booking, or never releases one, would test too little.
+    expect season.model.placed.any(placed => placed.booking is not none)
+    expect season.model.booked.any(booked => booked.is_released)
   })
 }
