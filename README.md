@@ -1,6 +1,6 @@
 # Pollination hive contracts
 
-An HTTP service on Postgres for growers who rent beehives. A grower offers a contract, beekeepers place hives on it, and inspectors sample those hives and declare quarantines. The grower can then ask what each beekeeper is owed, with the inspections behind each amount. NOTES.md has the rules, and what was decided where SPEC.md is silent.
+An HTTP service on Postgres for growers who rent beehives. A grower offers a contract, and may book some of its slots for chosen beekeepers. Beekeepers place hives on it, and inspectors sample those hives and declare quarantines. The grower can then ask what each beekeeper is owed, with the inspections behind each amount. NOTES.md has the rules, and what was decided where SPEC.md is silent.
 
 ## Running it
 
@@ -12,7 +12,7 @@ Postgres 14 or later has to be installed.
 
 HOST and PORT say where it listens, and HOSTS lists the names that it answers to. Any number of copies can share a database. Each goes by its own clock, so keep those in step.
 
-To upgrade from a build that has no `deliver_by`, stop all of its copies first, since they would ignore that day and count cancelled placements. The new build then migrates the database, and the old one won't start on it again.
+To upgrade from a build that has no bookings, stop all of its copies first, since they would give held slots away and show `booked_only` contracts to every beekeeper. The new build then migrates the database, and the old one won't start on it again.
 
 While it runs on a new database, try this in a shell that has the same ADMIN_TOKEN:
 
@@ -39,6 +39,8 @@ curl -s 127.0.0.1:8080/owed -H "Authorization: Bearer $gus"    # Ann is owed 195
 
 **Growers: set `deliver_by`, and have the hives sampled after that day.** Every hive of a beekeeper's is paid at the rate that their sample earns, including those that arrive after it. No new slot is filled after `deliver_by`, so a later sample is drawn from all that you'll pay for. If you leave it out, hives can arrive through the last day.
 
+**If you book a beekeeper, set `due_on` before `deliver_by`.** Once they accept, you can't take those slots back until `due_on` has passed. If you leave it out, that's too late for anyone else to fill them.
+
 ## Routes
 
 | Route | Who | Body, or what it shows |
@@ -46,19 +48,24 @@ curl -s 127.0.0.1:8080/owed -H "Authorization: Bearer $gus"    # Ann is owed 195
 | `POST /accounts` | admin | `name`, and a `role` of `beekeeper`, `grower` or `inspector` |
 | `POST /accounts/:id/token` | admin | Shows a new token once, and ends the last one. A request that's under way may still finish |
 | `GET /accounts` | admin | |
+| `GET /beekeepers` | grower | Each one's `id` and `name` |
 | `POST /apiaries` | beekeeper | `name` |
 | `POST /apiaries/:id/hives` | its beekeeper | `tag` |
 | `GET /apiaries`, `GET /apiaries/:id/hives` | its beekeeper, inspectors | |
 | `POST /apiaries/:id/quarantines` | inspector | `reason` |
 | `POST /quarantines/:id/lift` | inspector | |
 | `GET /quarantines` | the apiary's beekeeper, inspectors | |
-| `POST /contracts` | grower | As above. `deliver_by` is optional, from `starts_on` through `ends_on`, and is `ends_on` if it's left out |
-| `DELETE /contracts/:id` | its grower | Withdraws a contract that has never had a placement |
-| `GET /contracts`, `GET /contracts/:id` | its grower, beekeepers, inspectors | The second adds `bands` and `hives_placed` |
-| `POST /contracts/:id/placements` | beekeeper | `hive_id`. Taken through `deliver_by`, in UTC |
+| `POST /contracts` | grower | As above. `deliver_by` is optional, from `starts_on` through `ends_on`, and is `ends_on` if it's left out. With `booked_only`, which is false if it's left out, every placement needs an accepted booking |
+| `DELETE /contracts/:id` | its grower | Withdraws a contract that has never had a placement, and has no accepted booking. Its other bookings go with it |
+| `GET /contracts`, `GET /contracts/:id` | its grower, inspectors, and beekeepers, who must have had a booking there if it's `booked_only` | The second adds `bands`, `hives_placed` and `hives_held`, the slots that bookings hold |
+| `POST /contracts/:id/bookings` | its grower | `beekeeper_id`, `hive_count`, and `due_on`, which is `deliver_by` if it's left out. It holds that many spare slots from now through `due_on`, in UTC |
+| `POST /bookings/:id/accept` | its beekeeper | Their placements on that contract then draw on it |
+| `POST /bookings/:id/release` | its beekeeper, or its grower until it's accepted | Frees the slots that it still holds |
+| `GET /bookings` | its beekeeper and grower, inspectors | Each one's terms, `grower_name`, `status`, `delivered`, `accepted_at` and `released_at`, oldest first. `?contract_id=` narrows it |
+| `POST /contracts/:id/placements` | beekeeper | `hive_id`. Taken through `deliver_by`, in UTC, under a booking or in a spare slot |
 | `POST /placements/:id/replacement` | its beekeeper | `hive_id` |
 | `POST /placements/:id/cancel` | its beekeeper | Cancels a placement that's under 24 hours old, hasn't been inspected and isn't a replacement, until the contract ends |
-| `GET /contracts/:id/placements` | its grower, inspectors, and beekeepers for their own hives | Each hive's `latest_frames`, its replacement, `apiary_is_quarantined` and `cancelled_at`. Cancelled placements stay in the list |
+| `GET /contracts/:id/placements` | its grower, inspectors, and beekeepers for their own hives | Each hive's `latest_frames`, its replacement, `apiary_is_quarantined`, `booking_id` and `cancelled_at`. Cancelled placements stay in the list |
 | `POST /placements/:id/inspections` | inspector | `frames` |
 | `GET /placements/:id/inspections` | its beekeeper and grower, inspectors | All of them, oldest first |
 | `GET /owed` | grower | Each beekeeper's `amount`, and for each contract its hives, average, band, amount and the inspections that count. `?contract_id=` narrows it to one |
@@ -71,6 +78,7 @@ curl -s 127.0.0.1:8080/owed -H "Authorization: Bearer $gus"    # Ann is owed 195
 - A hive is known only by its beekeeper's word. One who registers a quarantined hive again, under another tag and apiary, can place it.
 - No other program may write to the database. It takes a writer's word for a row's time, so one that backdated a row could change what's owed on a contract that has ended.
 - Once `/owed` shows `has_ended` for a contract, its amounts are final.
+- A placement takes no longer as its booking fills. An offer, or a placement with no booking, adds up the contract's bookings that still hold slots, which took about 20 ms with 54,000 of them.
 - `/owed` is worked out on each request. With 500,000 inspections behind it, it took 3 to 7 s and was 63 MB, and each contract adds 1 or 2 ms. It fails with 507 somewhere between one and two million inspections, and with 504 after 30 s, so a grower of that size should ask by contract.
 
 ## What's proved, checked and tested
@@ -82,28 +90,35 @@ curl -s 127.0.0.1:8080/owed -H "Authorization: Bearer $gus"    # Ann is owed 195
 - No route saves a placement or a replacement outside the contract's dates, from a quarantined apiary, or of a hive that's on another contract or has been on this one, cancelled placements aside. None fills a new slot after `deliver_by`, or beyond the contract's hive count. None replaces a hive unless it's an original, neither cancelled nor yet replaced, whose latest inspection is below the minimum.
 - No route saves an inspection outside the contract's dates, or of a placement that has been replaced or cancelled.
 - No route cancels a placement after its contract's last day, or one that has been inspected, is a replacement, is already cancelled, or is 24 hours old or more.
-- The checks for those three rules refuse nothing else. That a route then saves the row is only tested.
-- A placement or a replacement is saved in a transaction that has called for its contract's lock, and then for that of the hive's own apiary. The lowest free slot, or the hive that's being replaced, was read after the first. The new hive's quarantines and other contracts, and the time, were read after both.
+- No route fills a slot of a `booked_only` contract unless a booking was found to draw on. On another contract, none fills a slot without one if the filled and held slots were found to reach the hive count.
+- No route saves a booking that would take the filled and held slots past the hive count, or whose `due_on` is past or outside `starts_on` through `deliver_by`.
+- No route accepts or releases a booking that's released or past its `due_on`, or accepts one twice. None releases an accepted booking for anyone but its beekeeper.
+- The checks for those six rules refuse nothing else. That a route then saves the row is only tested.
+- A placement or a replacement is saved in a transaction that has called for its contract's lock, and then for that of the hive's own apiary. The lowest free slot, the booking and the held slots, or else the hive that's being replaced, were read after the first. The new hive's quarantines and other contracts, and the time, were read after both.
 - An inspection's placement and its time were read after calling for the contract's lock, in the transaction that saves it, and so were a cancellation's. A quarantine is dated and saved after calling for its apiary's.
+- An offer's count of slots, the booking that's being accepted or released, and the time of each were read after calling for the contract's lock, in the transaction that saves it.
 - `/owed` reads its rows after calling to wait for the last writes to any contract that has ended.
 
-**Where the proofs stop.** They don't see into SQL, so the statements that take those locks, find those rows and save the result are only tested. That includes finding a hive's apiary, its latest inspection and the lowest free slot. It also includes leaving cancelled placements out of `/owed`, `hives_placed` and a hive's other contracts. Pairing a hive with its replacement, and sorting the slots and the amounts by beekeeper, are only tested too. "No route" means none that uses today's src/access.stet, since a function that's added there could give out another way to write to a table.
+**Where the proofs stop.** They don't see into SQL, so the statements that take those locks, find those rows and save the result are only tested. That includes finding a hive's apiary, its latest inspection and the lowest free slot. It also includes leaving cancelled placements out of `/owed`, `hives_placed` and a hive's other contracts. And it includes counting filled and held slots, choosing the booking to draw on, and keeping `delivered` equal to a booking's placements, so NOTES.md's rules 12 to 14 rest on tests as well as proofs. Pairing a hive with its replacement, and sorting the slots and the amounts by beekeeper, are only tested too. "No route" means none that uses today's src/access.stet, since a function that's added there could give out another way to write to a table.
 
-**Checked on every call:** that the hive which is being replaced or inspected, or whose placement is being cancelled, is on the contract that was locked. If it weren't, the request would fail and save nothing.
+**Checked on every call:** that the hive which is being replaced or inspected, or whose placement is being cancelled, is on the contract that was locked, as is a booking that's being accepted or released. If it weren't, the request would fail and save nothing.
 
 **Checked by the database** at every commit, whoever writes:
-- The rules above for what's saved as a placement, a replacement, an inspection or a cancellation, though not for the locks. It goes by the time in the row, so it wouldn't notice one that another program had backdated.
+- The rules above for what's saved as a placement, a replacement, an inspection or a cancellation, though not for the locks or for held slots. It goes by the time in the row, so it wouldn't notice one that another program had backdated.
 - No hive, contract, band or inspection is edited, and no placement or inspection is deleted. The only change to a placement is a single cancellation, which sets `cancelled_at`.
 - A slot has one original at most that isn't cancelled, so a contract never has more than its hive count.
+- A placement draws only on its own beekeeper's booking on that contract, which is accepted, and neither released nor past its `due_on`. A replacement draws on none, and `delivered` never passes a booking's hive count.
+- A booking is due from `starts_on` through `deliver_by`, and its terms never change. It's accepted once and released once at most, neither after `due_on`, and is only deleted with its contract.
 - A quarantine is never deleted, and the only change to one is a single lift, which says who lifted it and when.
 
 **Only tested:**
-- Who may see and do what. src/privacy.tests also checks that no reply to an outsider, even a refusal, changes with a hive's strength, another grower's rates or a quarantine's reason.
-- Requests that race, and lost replies. src/races.tests races a replacement with a quarantine, and with a placement of either of its hives on another contract. It also races a cancellation with an inspection, another cancellation, and placements of its hive or in its slot.
-- Which code a cancellation gets when several apply.
+- Who may see and do what. src/privacy.tests also checks that no reply to an outsider, even a refusal, changes with a hive's strength, another grower's rates, a quarantine's reason or a `booked_only` contract that they were never booked on.
+- Requests that race, and lost replies. src/races.tests races a replacement with a quarantine, and with a placement of either of its hives on another contract. It also races a cancellation with an inspection, another cancellation, and placements of its hive or in its slot. And it races an offer with another and with a placement, an acceptance with a release and a withdrawal, and a release with a placement.
+- Which code a cancellation, a booking or an unbooked placement gets when several apply.
+- That a contract with an accepted booking isn't withdrawn.
 - That a cancelled placement is never paid for.
 - That an ended contract's amounts are final. src/midnight.tests races `/owed` with placements, inspections and cancellations at midnight.
 - That no list sends a statement for each beekeeper, hive or inspection, in src/large.tests.
-- That the whole server agrees with a plain model through random seasons, on contracts with different terms and beekeepers with several apiaries.
-- That contracts and placements from before `deliver_by` still work, in src/delivery.tests.
-- Two copies of the built program on one database, in test/season.py. slow/largest.sh does the same for the largest contract.
+- That the whole server agrees with a plain model through random seasons, on contracts with different terms and beekeepers with several apiaries, with and without bookings.
+- That contracts and placements from before `deliver_by` and bookings still work, in src/delivery.tests.
+- Two copies of the built program on one database, in test/season.py. slow/largest.sh does the same for the largest contract, and checks that placing doesn't slow down as the largest booking fills.
