@@ -228,11 +228,16 @@ pub Contracts is row_ids.Table {
 }
 
 // A contract is an offer to every beekeeper, or if it's `booked_only`, to those ever booked on it.
+// Asking for the first booking in its index's order has Postgres read one row. With `exists`, it
+// may read every booking for each contract.
 fn Party.lockable_contracts(self) -> sql.Writable<Contracts, sql.Everyone> {
   Contracts.rows().where(match @role {
     :grower => "grower_id = {@id}"
     :beekeeper => """
-      not booked_only or exists (select 1 from {@bookings()} where booking.contract_id = contract.id)
+      not booked_only or ({@id}, contract.id) = (
+        select beekeeper_id, contract_id from {Bookings.rows()}
+        where (beekeeper_id, contract_id) >= ({@id}, contract.id)
+        order by beekeeper_id, contract_id limit 1)
       """
     :inspector => "true"
   })
