@@ -78,7 +78,7 @@ curl -s 127.0.0.1:8080/owed -H "Authorization: Bearer $gus"    # Ann is owed 195
 - A hive is known only by its beekeeper's word. One who registers a quarantined hive again, under another tag and apiary, can place it.
 - No other program may write to the database. It takes a writer's word for a row's time, so one that backdated a row could change what's owed on a contract that has ended.
 - Once `/owed` shows `has_ended` for a contract, its amounts are final.
-- A placement takes no longer as its booking fills. An offer, or a placement with no booking, adds up the contract's bookings that still hold slots, which took about 20 ms with 54,000 of them.
+- A placement takes no longer as its booking fills. An offer, a placement with no booking and `GET /contracts/:id` each add up the contract's bookings that still hold slots, which took about 20 ms with 100,000 of them. Withdrawing a contract with that many took 5 s.
 - `/owed` is worked out on each request. With 500,000 inspections behind it, it took 3 to 7 s and was 63 MB, and each contract adds 1 or 2 ms. It fails with 507 somewhere between one and two million inspections, and with 504 after 30 s, so a grower of that size should ask by contract.
 
 ## What's proved, checked and tested
@@ -119,6 +119,7 @@ curl -s 127.0.0.1:8080/owed -H "Authorization: Bearer $gus"    # Ann is owed 195
 - That a cancelled placement is never paid for.
 - That an ended contract's amounts are final. src/midnight.tests races `/owed` with placements, inspections and cancellations at midnight.
 - That no list sends a statement for each beekeeper, hive or inspection, in src/large.tests.
+- That hiding a `booked_only` contract doesn't read the bookings of other contracts, in src/access.tests.
 - That the whole server agrees with a plain model through random seasons, on contracts with different terms and beekeepers with several apiaries, with and without bookings.
 - That contracts and placements from before `deliver_by` and bookings still work, in src/delivery.tests.
 - Two copies of the built program on one database, in test/season.py. slow/largest.sh does the same for the largest contract, and checks that placing doesn't slow down as the largest booking fills.
