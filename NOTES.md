@@ -1,13 +1,13 @@
 # Notes
 
 ## Open questions
-- **Should a grower have time to make up for a beekeeper who doesn't come?** `due_on` defaults to `deliver_by`, and only its beekeeper can release an accepted booking. So by default, undelivered slots come free just when no slot can be filled any more. A grower who wants that time has to set an earlier `due_on`.
+- **Should a hive be able to leave a quarantined apiary?** The ticket for moves doesn't mention quarantines. But a hive that was moved out could be placed at once from its new apiary, against rule 4, so that move is refused. A hive that was registered in, or moved to, a quarantined apiary by mistake therefore waits for the lift too. Letting it out would take an inspector's say, or a quarantine that follows the hive.
 
 ## What must always hold
 1. I pay, or am paid, the rate of the band that the average of that beekeeper's sampled hives on that contract reaches, and the inspections shown with an amount are the ones that made it.
 2. I never pay for more hives than my contract asks for, and a hive and its replacement cost me one hive.
 3. A hive is only replaced if its latest inspection found it below the contract's minimum. It's replaced once at most, and its replacement never is.
-4. No hive comes to my field from a quarantined apiary, not even as a replacement.
+4. No hive comes to my field from a quarantined apiary, not even as a replacement, or by way of another apiary.
 5. A hive that I rent isn't rented to someone else at the same time.
 6. Nobody rewrites a contract's terms, a placement or an inspection afterward. A cancellation only adds its time to a placement, which stays on record. A quarantine only ends by a lift, and both stay on record.
 7. Nobody acts in my name or outside their role, and only a deal's own parties and inspectors see its hives and their inspections. Only I see what I owe.
@@ -19,13 +19,18 @@
 13. Once I accept a booking, nobody else, not even the grower, can take its slots from me until `due_on` has passed or I release it.
 14. On my `booked_only` contract, no beekeeper fills more slots than I offered them and they accepted.
 15. A booking's beekeeper, hive count and `due_on` never change, and only its two parties and inspectors see it.
+16. Only I move my hives, and only between my own apiaries.
+17. A move never changes what anyone is owed.
 
 ## Other rules
 - A hive and its replacement share one *slot* of the contract, and a slot gives the average one reading at most: the replacement's latest inspection, or until it has one, the original's. So swapping a weak hive gains nothing until an inspector has seen the new one.
 - A weak hive that isn't replaced is paid at the band's rate, and its weakness pulls the average down.
 - A beekeeper who is never sampled on a contract is owed nothing for it. The report says `unsampled`, so that a grower can tell this from weak hives.
 - Hives that are already placed when a quarantine begins stay where they are, and are inspected, replaced and paid like any others. Their placements show that the apiary is quarantined.
-- A hive stays with the apiary that it was registered in. Its tag is unique among its beekeeper's hives, as an apiary's name is among their apiaries. Both are compared exactly.
+- A hive's tag is unique among its beekeeper's hives, as an apiary's name is among their apiaries. Both are compared exactly.
+- A hive keeps its id, its tag and any contract that it's on when it's moved. Moving it to the apiary that it's already in changes nothing, and gets 200 even under a quarantine.
+- Any other move out of a quarantined apiary gets `apiary_quarantined`, after any 404, even if the hive is on a contract or the other apiary is quarantined too. A hive can be moved into a quarantined apiary, and is then under that quarantine. One that left before a quarantine began isn't under it.
+- A placement shows the apiary that its hive was in when it was placed, and `apiary_is_quarantined` is about that apiary, wherever the hive is now. So a grower isn't told of a move.
 - A quarantine begins when it's declared, and lasts until any inspector lifts it. An apiary that's under several is free once all are lifted.
 - A band is a minimum average and a rate for each hive. The highest band that the exact average reaches applies, and below the lowest nothing is owed. Bands may be sent in any order, and their rates needn't rise.
 - A placement is a delivery, so it's only accepted from a contract's first day, in UTC. A booking can be made sooner, but it names no hives, earns nothing, and excuses no placement from a quarantine or any other rule.
@@ -39,6 +44,7 @@
 - "Never replaced" binds a replacement on that one contract only.
 - A grower can withdraw a contract until its first hive is placed, which is how a mistake in its terms is put right. Cancelling that placement doesn't allow it again, since the record must stay. After `has_placements`, a withdrawal gets `has_bookings` while a booking is `accepted`. Offered, released and closed bookings go with the contract.
 - A booking is refused with the first of these that applies: 400 for a body that can't be read, such as a count of 0; 404 for the contract or the beekeeper; `ended`; `delivery_closed`; 400 if `due_on` is past, or outside `starts_on` through `deliver_by`; and `overbooked` if it exceeds the spare slots, which are those neither filled nor held.
+- `due_on` defaults to `deliver_by`. A grower who wants time to find other hives sets an earlier day.
 - A booking is `offered`, then `accepted` by its beekeeper, or `released` by either party. Unless released, it's `closed` after `due_on`, in UTC, and not before, even if it's fully delivered. Accepting or releasing a released or closed one gets `booking_closed`. Otherwise a second acceptance, or a grower's release of an accepted one, gets `already_accepted`.
 - An offered or accepted booking holds its `hive_count` less `delivered`, which counts its placements that aren't cancelled. A cancellation lowers `delivered` even after the booking's end, but the slot is then spare.
 - A placement draws on its beekeeper's accepted booking that still holds a slot: the earliest due, then the oldest. With none, and after every other refusal, it gets `not_booked` on a `booked_only` contract, or else `slots_reserved` if no slot is spare. Replacements neither need nor draw on a booking.
