@@ -328,7 +328,8 @@ pub type Placements {}
 Placements is tables.Shared {
   name = "placement"
   fixed = [
-    "contract_id", "slot", "beekeeper_id", "hive_id", "placed_at", "replaces_id", "booking_id",
+    "contract_id", "slot", "beekeeper_id", "hive_id", "apiary_id", "placed_at", "replaces_id",
+    "booking_id",
   ]
 }
 

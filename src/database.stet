@@ -386,5 +386,35 @@ pub Migrations is db.Schema {
               and due_on >= (new.placed_at at time zone 'UTC')::date)
         """,
     ),
+
+    // A placement keeps the apiary that its hive came from. No hive has moved yet, so for a stored
+    // one that's the hive's own. The rule against edits is off while that's filled in, and the
+    // others are checked at once, since a table can't be altered while its checks are waiting.
+    db_rules.drop("placement_is_only_cancelled"),
+    db.step(
+      "add_placement_apiary_id",
+      """
+        alter table placement add column apiary_id bigint;
+        set constraints all immediate;
+        update placement set apiary_id = (select apiary_id from hive where id = placement.hive_id);
+        alter table placement alter column apiary_id set not null
+        """,
+    ).block_rollback(),
+    db_rules.on_update(
+      "placement_can_only_be_cancelled",
+      "placement",
+      """
+        old.cancelled_at is null and new.cancelled_at is not null
+          and new.id = old.id and new.contract_id = old.contract_id and new.slot = old.slot
+          and new.beekeeper_id = old.beekeeper_id and new.hive_id = old.hive_id
+          and new.apiary_id = old.apiary_id and new.placed_at = old.placed_at
+          and new.replaces_id is not distinct from old.replaces_id
+        """,
+    ),
+    db_rules.on_insert(
+      "placement_comes_from_hives_apiary",
+      "placement",
+      "new.apiary_id = (select apiary_id from hive where id = new.hive_id)",
+    ),
   ]
 }

@@ -29,8 +29,10 @@ fn expect_refused(rule: Str, statement: sql.Statement) {
 
 fn placement(contract: Int, slot: Int, hive: Int, replaces: Int? = none) -> sql.Statement {
   """
-    insert into placement (contract_id, slot, beekeeper_id, hive_id, placed_at, replaces_id)
-    select {contract}, {slot}, beekeeper_id, id, now(), {replaces} from hive where id = {hive}
+    insert into placement
+      (contract_id, slot, beekeeper_id, hive_id, apiary_id, placed_at, replaces_id)
+    select {contract}, {slot}, beekeeper_id, id, apiary_id, now(), {replaces}
+    from hive where id = {hive}
     """
 }
 
@@ -63,6 +65,20 @@ test "the database refuses a placement that breaks a rule" {
 
     scenes.pass_days(3)
     expect_refused("placement_fits_contract", placement(contract, 2, bo.hives[0]))
+  })
+}
+
+test "the database refuses a placement that names another apiary than its hive's" {
+  with_server(() => {
+    (ann, contract) = (new_yard("ann"), new_contract(join("gus", :grower)))
+    creek = scenes.new_apiary(ann.keeper, "Creek")
+    expect_refused(
+      "placement_comes_from_hives_apiary",
+      """
+        insert into placement (contract_id, slot, beekeeper_id, hive_id, apiary_id, placed_at)
+        values ({contract}, 1, {ann.keeper_id}, {ann.hives[0]}, {creek}, now())
+        """,
+    )
   })
 }
 
@@ -140,7 +156,10 @@ test "the database refuses to rewrite what an amount rests on" {
     expect_refused("band_is_final", "update band set rate = 1")
     expect_refused("band_lasts_as_long_as_contract", "delete from band where min_frames = 8")
     expect_refused("bands_come_before_hives", "insert into band values ({contract}, 9, 1)")
-    expect_refused("placement_is_only_cancelled", "update placement set slot = 3 where slot = 2")
+    expect_refused(
+      "placement_can_only_be_cancelled",
+      "update placement set slot = 3 where slot = 2",
+    )
     expect_refused("placement_is_kept", "delete from placement where slot = 2")
     expect_refused("inspection_is_final", "update inspection set frames = 1")
     expect_refused("inspection_is_kept", "delete from inspection")
@@ -193,13 +212,14 @@ test "the database lets a placement be cancelled once, which frees its slot and 
     (contract, other) = (new_contract(gus), new_contract(gus))
     placed = created(ann.place(contract, ann.hives[0]))
 
-    rule = "placement_is_only_cancelled"
+    rule = "placement_can_only_be_cancelled"
     changes: List<sql.Fragment<Change>> = [
       "id = id + 1",
       "contract_id = {other}",
       "slot = 2",
       "hive_id = {ann.hives[1]}",
       "beekeeper_id = 2, hive_id = {bo.hives[0]}",
+      "apiary_id = {bo.apiary}",
       "placed_at = placed_at + interval '1 hour'",
     ]
 
@@ -285,8 +305,10 @@ test "the database refuses a booking that doesn't fit its contract, or is change
 
 fn delivery(booking: Int, hive: Int, replaces: Int? = none) -> sql.Statement {
   """
-    insert into placement (contract_id, slot, beekeeper_id, hive_id, placed_at, booking_id, replaces_id)
-    select 1, 1, beekeeper_id, id, now(), {booking}, {replaces} from hive where id = {hive}
+    insert into placement
+      (contract_id, slot, beekeeper_id, hive_id, apiary_id, placed_at, booking_id, replaces_id)
+    select 1, 1, beekeeper_id, id, apiary_id, now(), {booking}, {replaces}
+    from hive where id = {hive}
     """
 }
 

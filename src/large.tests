@@ -24,8 +24,9 @@ fn add_suppliers(count: Int) {
       select beekeeper_id, apiary.id, contract.id::text from apiary, contract on conflict do nothing
       """,
     """
-      insert into placement (contract_id, slot, beekeeper_id, hive_id, placed_at)
-      select tag::int, beekeeper_id, beekeeper_id, id, now() from hive on conflict do nothing
+      insert into placement (contract_id, slot, beekeeper_id, hive_id, apiary_id, placed_at)
+      select tag::int, beekeeper_id, beekeeper_id, id, apiary_id, now() from hive
+      on conflict do nothing
       """,
     """
       insert into inspection (placement_id, inspector_id, frames, inspected_at)

@@ -30,7 +30,7 @@ pub data Placement is Row {
   beekeeper_id: Int,
   hive_id: Id<Hives>,
   hive_tag: Text,
-  apiary_id: Id<Apiaries>,
+  apiary_id: Id<Apiaries>,  // where the hive was when it was placed
   apiary_is_quarantined: Bool,
   placed_at: Moment,
   cancelled_at: Moment?,
@@ -47,10 +47,10 @@ Placement is json.Json { writes_null = true }
 fn seen_by(party: Party) -> sql.Rows<Placement> {
   """
     select placement.id, placement.contract_id, placement.slot, placement.beekeeper_id,
-      placement.hive_id, hive.tag as hive_tag, hive.apiary_id, placement.placed_at,
+      placement.hive_id, hive.tag as hive_tag, placement.apiary_id, placement.placed_at,
       placement.cancelled_at, placement.replaces_id, placement.booking_id,
       exists (
-        select 1 from {access.quarantined()} closed where closed.apiary_id = hive.apiary_id
+        select 1 from {access.quarantined()} closed where closed.apiary_id = placement.apiary_id
       ) as apiary_is_quarantined,
       (
         select inspection.frames from {party.inspections()}
@@ -140,7 +140,7 @@ fn cancel(keeper: Beekeeper, edit tx: Tx, id: Id<Placements>) -> Placement {
 }
 
 data Home is Row { id: Id<Hives>, apiary_id: Id<Apiaries> }
-data LockedHive { id: Id<Hives>, offered: Offered }
+data LockedHive { id: Id<Hives>, apiary_id: Id<Apiaries>, offered: Offered }
 
 // Fails with 404 unless the hive is the beekeeper's.
 fn lock_hive(
@@ -153,6 +153,7 @@ fn lock_hive(
   claim if succeeds {
     result.id == id and any apiary_of(id: hive_id) returned home {
       hive_id == id
+        and result.apiary_id == home
         and access.lock_apiary(id: home) returned _
         and after access.lock_apiary returned _ {
           read_offered(_, _, id, home, contract_id) returned result.offered
@@ -162,7 +163,8 @@ fn lock_hive(
 
   apiary_id = apiary_of(edit tx, keeper, id)
   access.lock_apiary(edit tx, apiary_id)
-  LockedHive { id, offered: read_offered(edit tx, keeper.party(), id, apiary_id, contract_id) }
+  offered = read_offered(edit tx, keeper.party(), id, apiary_id, contract_id)
+  LockedHive { id, apiary_id, offered }
 }
 
 fn apiary_of(edit tx: Tx, keeper: Beekeeper, id: Id<Hives>) -> Id<Apiaries> {
@@ -242,8 +244,9 @@ fn record(
   if booking_id is some(drawn) { bookings.add_delivered(edit tx, keeper, drawn, 1) }
   id = row.required(tx.execute_one<Int>("""
     insert into {keeper.placements()}
-      (contract_id, slot, beekeeper_id, hive_id, placed_at, replaces_id, booking_id)
-    values ({contract.id}, {slot}, {keeper.id}, {hive.id}, {now}, {replaces_id}, {booking_id})
+      (contract_id, slot, beekeeper_id, hive_id, apiary_id, placed_at, replaces_id, booking_id)
+    values ({contract.id}, {slot}, {keeper.id}, {hive.id}, {hive.apiary_id}, {now}, {replaces_id},
+      {booking_id})
     returning id
     """))
 
