@@ -13,6 +13,7 @@ import server/row
 import server/row_ids { Id }
 import server/tables
 import server/verbs { NoDatabase }
+import ./apiaries { Hive }
 import ./bookings { Booking }
 import ./contracts { Contract }
 
@@ -165,13 +166,18 @@ pub fn Beekeeper.apiaries(self) -> sql.Writable<Apiaries, sql.Everyone> {
 
 data Locked is Row { id: Int }
 
-// Whatever quarantines an apiary or sends out one of its hives takes this lock first.
+// Whatever quarantines an apiary, or places or moves one of its hives, takes this lock before it
+// reads or saves a quarantine.
 pub fn lock_apiary(edit tx: Tx, id: Id<Apiaries>) {
   _ = error.found(tx.find_for_update<Locked>(Apiaries.rows(), id))
 }
 
 pub type Hives {}
-Hives is tables.Shared { name = "hive" }
+
+Hives is tables.Shared {
+  name = "hive"
+  fixed = ["beekeeper_id", "tag"]
+}
 
 pub Hives is row_ids.Table {
   Key = Int
@@ -188,6 +194,12 @@ pub fn Party.hives(self) -> sql.Rows<Hives> {
 
 pub fn Beekeeper.hives(self) -> sql.Writable<Hives, sql.Everyone> {
   Hives.rows().restrict_to("beekeeper_id = {@id}")
+}
+
+// Whatever places or moves a hive takes this lock before its apiary's, since until then the hive
+// may move to another. It fails with 404 unless the hive is the beekeeper's.
+pub fn lock_hive(edit tx: Tx, keeper: Beekeeper, id: Id<Hives>) -> Hive {
+  error.found(tx.find_for_update<Hive>(keeper.hives(), id))
 }
 
 // ## Quarantines
@@ -249,8 +261,8 @@ pub fn Grower.contracts(self) -> sql.Writable<Contracts, sql.Everyone> {
   Contracts.rows().restrict_to("grower_id = {@id}")
 }
 
-// Whatever writes a booking, a placement or an inspection takes this lock first, before any
-// apiary's. It fails with 404 unless the party may see the contract.
+// Whatever writes a booking, a placement or an inspection takes this lock first, before any hive's
+// or apiary's. It fails with 404 unless the party may see the contract.
 pub fn lock_contract(edit tx: Tx, party: Party, id: Id<Contracts>) -> Contract {
   error.found(tx.find_for_update<Contract>(party.lockable_contracts(), id))
 }

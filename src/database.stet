@@ -416,5 +416,23 @@ pub Migrations is db.Schema {
       "placement",
       "new.apiary_id = (select apiary_id from hive where id = new.hive_id)",
     ),
+
+    // A hive may now move, though not out of a quarantine. Its foreign key keeps it among its own
+    // beekeeper's apiaries.
+    db_rules.on_update(
+      "hive_is_only_moved",
+      "hive",
+      "new.id = old.id and new.beekeeper_id = old.beekeeper_id and new.tag = old.tag",
+    ),
+    db_rules.on_update(
+      "move_respects_quarantine",
+      "hive",
+      """
+        new.apiary_id = old.apiary_id
+          or not exists (
+            select 1 from quarantine where apiary_id = old.apiary_id and lifted_at is null)
+        """,
+    ),
+    db_rules.drop("hive_is_final"),
   ]
 }

@@ -150,7 +150,7 @@ test "the database refuses to rewrite what an amount rests on" {
     _ = created(sample(ida, created(ann.place(contract, ann.hives[0])), 9))
     _ = created(ann.place(contract, ann.hives[1]))
 
-    expect_refused("hive_is_final", "update hive set tag = tag || '!'")
+    expect_refused("hive_is_only_moved", "update hive set tag = tag || '!'")
     expect_refused("contract_terms_are_final", "update contract set min_frames = 9")
     expect_refused("contract_terms_are_final", "update contract set deliver_by = starts_on")
     expect_refused("band_is_final", "update band set rate = 1")
@@ -167,6 +167,30 @@ test "the database refuses to rewrite what an amount rests on" {
 }
 
 type Change {}
+
+test "the database lets a hive move among its beekeeper's apiaries, but not out of a quarantine" {
+  with_server(() => {
+    (ann, bo, ida) = (new_yard("ann"), new_yard("bo"), join("ida", :inspector))
+    (hive, creek) = (ann.hives[0], scenes.new_apiary(ann.keeper, "Creek"))
+    _ = new_quarantine(ida, creek)
+    send("update hive set apiary_id = {creek} where id = {hive}")
+    changes: List<(Text, sql.Fragment<Change>)> = [
+      ("hive_is_only_moved", "id = 99"),
+      ("hive_is_only_moved", "apiary_id = {creek}, tag = 'Other'"),
+      ("hive_is_only_moved", "apiary_id = {bo.apiary}, beekeeper_id = {bo.keeper_id}"),
+      ("hive_beekeeper_id_apiary_id_fkey", "apiary_id = {bo.apiary}"),
+    ]
+
+    for (rule, change) in changes {
+      expect_refused(rule, "update hive set {change} where id = {ann.hives[1]}")
+    }
+
+    expect_refused(
+      "move_respects_quarantine",
+      "update hive set apiary_id = {ann.apiary} where id = {hive}",
+    )
+  })
+}
 
 test "the database lets a quarantine be lifted once, and never deleted, moved or reworded" {
   with_server(() => {

@@ -64,6 +64,23 @@ claim before quarantines.record(_, _, apiary, _, now) inside db.change {
 
 claim never uses access.Inspector.quarantines except [quarantines.record, quarantines.lift]
 
+// A hive is moved to an apiary of its own beekeeper's, and only out of one that was found free of
+// quarantine once the hive and then that apiary were locked.
+claim before apiaries.record_move(_, keeper, hive, destination) inside db.change {
+  apiaries.find_own(_, keeper, _) returned destination
+    and access.lock_hive(_, keeper, _) returned hive
+    and after access.lock_hive returned _ { access.lock_apiary(id: hive.apiary_id) returned _ }
+    and after access.lock_apiary returned _ {
+      apiaries.is_quarantined(_, hive.apiary_id) returned false
+    }
+}
+
+claim never uses access.Beekeeper.hives except [
+  access.lock_hive,
+  apiaries.add_hive,
+  apiaries.record_move,
+]
+
 // A booking is judged on the time and its contract's slots as they were read under that one's lock.
 claim before bookings.record(_, _, contract, tally, _, now) inside db.change {
   access.lock_contract returned contract and after access.lock_contract returned _ {

@@ -18,12 +18,12 @@ fn move_to_end_of(day: Str, margin: Duration) {
 }
 
 // Stands for a slow database. A write that has been accepted can't be saved until this ends, since
-// its row refers to an account or a hive, or is a placement.
+// its row refers to an account, or is a placement.
 fn hold_up_writes(delay: Duration) {
   with db.Pool = db.new_pool(), db.Db = test_db.of_scene() {
     db.transaction_no_retry(tx => {
       _ = tx.all<Int>("select id from account for update")
-      _ = tx.all<Int>("select id from hive for update")
+      tx.execute("lock table placement in share mode")
       _ = tx.all<Int>("select id from placement for update")
       scenarios.wait(delay)
     })

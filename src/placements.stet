@@ -1,5 +1,5 @@
 // Beekeepers place hives on contracts, replace weak ones, and cancel mistakes. A write locks the
-// contract and then any new hive's apiary, so what it has read is still true when it commits.
+// contract, then any new hive and then its apiary, so what it has read is true when it commits.
 import error
 import json
 import sql { Row }
@@ -130,7 +130,7 @@ fn replace_hive(
   Created(record(edit tx, keeper, contract, :in_place_of(weak), hive, now))
 }
 
-// This needs no apiary's lock, since it only frees a hive.
+// This needs no lock on the hive or its apiary, since it only frees the hive.
 fn cancel(keeper: Beekeeper, edit tx: Tx, id: Id<Placements>) -> Placement {
   (contract, mistake) = lock(edit tx, keeper.party(), id)
   now = Clock.now()
@@ -139,7 +139,6 @@ fn cancel(keeper: Beekeeper, edit tx: Tx, id: Id<Placements>) -> Placement {
   record_cancellation(edit tx, keeper, contract, mistake, now)
 }
 
-data Home is Row { id: Id<Hives>, apiary_id: Id<Apiaries> }
 data LockedHive { id: Id<Hives>, apiary_id: Id<Apiaries>, offered: Offered }
 
 // Fails with 404 unless the hive is the beekeeper's.
@@ -149,26 +148,22 @@ fn lock_hive(
   id: Id<Hives>,
   contract_id: Id<Contracts>,
 ) -> LockedHive {
-  // What's known of the hive was read once its own apiary was locked.
+  // What's known of the hive was read once it was locked, and then the apiary that it was found in.
   claim if succeeds {
-    result.id == id and any apiary_of(id: hive_id) returned home {
+    result.id == id and any access.lock_hive(id: hive_id) returned found {
       hive_id == id
-        and result.apiary_id == home
-        and access.lock_apiary(id: home) returned _
+        and result.apiary_id == found.apiary_id
+        and after access.lock_hive returned _ { access.lock_apiary(id: found.apiary_id) returned _ }
         and after access.lock_apiary returned _ {
-          read_offered(_, _, id, home, contract_id) returned result.offered
+          read_offered(_, _, id, found.apiary_id, contract_id) returned result.offered
         }
     }
   }
 
-  apiary_id = apiary_of(edit tx, keeper, id)
+  apiary_id = access.lock_hive(edit tx, keeper, id).apiary_id
   access.lock_apiary(edit tx, apiary_id)
   offered = read_offered(edit tx, keeper.party(), id, apiary_id, contract_id)
   LockedHive { id, apiary_id, offered }
-}
-
-fn apiary_of(edit tx: Tx, keeper: Beekeeper, id: Id<Hives>) -> Id<Apiaries> {
-  error.found(tx.find<Home>(keeper.hives(), id)).apiary_id
 }
 
 fn read_offered(

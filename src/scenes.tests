@@ -55,6 +55,10 @@ pub fn new_hive(keeper: TestClient, apiary: Int, tag: Str) -> Int {
   created(keeper.post("/apiaries/{apiary}/hives", json.object().put("tag", tag).finish()))
 }
 
+pub fn move_hive(keeper: TestClient, hive: Int, apiary: Int) -> Reply {
+  keeper.post("/hives/{hive}/move", json.object().put("apiary_id", apiary).finish())
+}
+
 pub fn new_quarantine(inspector: TestClient, apiary: Int) -> Int {
   created(inspector.post("/apiaries/{apiary}/quarantines", `{"reason":"Foulbrood"}`))
 }
