@@ -93,6 +93,25 @@ test "a quarantine's reason is hidden from growers and from other beekeepers" {
   })
 }
 
+test "where a rented hive is moved to is hidden from its grower and from other beekeepers" {
+  set_time_limit(5m)
+  two_worlds.run(with_server, worlds => {
+    (ann, bo, gus) = (new_yard("ann"), new_yard("bo"), join("gus", :grower))
+    placed = created(ann.place(new_contract(gus), ann.hives[0]))
+    creek = scenes.new_apiary(ann.keeper, "Creek")
+    _ = scenes.new_quarantine(join("ida", :inspector), creek)
+    _ = worlds.secretly_either(
+      owner: ann.keeper,
+      outsiders: [gus, bo.keeper],
+      () => scenes.move_hive(ann.keeper, ann.hives[0], ann.apiary),
+      () => scenes.move_hive(ann.keeper, ann.hives[0], creek),
+    )
+
+    expect scenes.move_hive(bo.keeper, ann.hives[0], bo.apiary).status() == 404
+    expect bo.replace(placed, bo.hives[1]).status() == 404
+  })
+}
+
 test "a beekeeper who was never booked can't tell a booked_only contract from none" {
   set_time_limit(5m)
   two_worlds.run(with_server, worlds => {

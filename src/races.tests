@@ -5,7 +5,8 @@ import tasks
 import time
 import server/scenarios { Reply, TestClient }
 import ./scenes {
-  Yard, add_yard, created, fake_keys, join, new_contract, refusal, sample, with_server,
+  Yard, add_yard, created, fake_keys, join, move_hive, new_apiary, new_contract, refusal, sample,
+  with_server,
 }
 
 with scenarios
@@ -175,6 +176,96 @@ test "a slot that's cancelled twice at once is freed once, and taken by one of t
     expect outcomes[..2].sorted() == ["200 1", "already_cancelled"]
     expect outcomes[2..].sorted() == ["201 1", "contract_full", "contract_full", "contract_full"]
     expect gus.get("/contracts/{contract}").int_at("hives_placed") == 2
+  })
+}
+
+fn hives_in(viewer: TestClient, apiary: Int) -> List<Int> {
+  scenes.ids(viewer.get("/apiaries/{apiary}/hives"))
+}
+
+fn new_quarantined_apiary(round: Round, inspector: TestClient) -> Int {
+  apiary = new_apiary(round.yard.keeper, "closed {round.contract}")
+  _ = scenes.new_quarantine(inspector, apiary)
+  apiary
+}
+
+test "no hive leaves an apiary once its inspector has been told that it's quarantined" {
+  at_every_lead((round, lead, ida, _) => {
+    (yard, creek) = (round.yard, new_apiary(round.yard.keeper, "creek {round.contract}"))
+    replies = race(lead, i => {
+      if i == 0 { return move_hive(yard.keeper, yard.hives[1], creek) }
+      _ = scenes.new_quarantine(ida, yard.apiary)
+      ida.get("/apiaries/{yard.apiary}/hives")
+    })
+
+    has_moved = not scenes.ids(replies[1]).has(yard.hives[1])
+    expect outcome_of(replies[0]) == if has_moved { "200" } else { "apiary_quarantined" }
+    expect hives_in(ida, yard.apiary) == scenes.ids(replies[1])
+    has_moved
+  })
+}
+
+test "a hive that's sent as it moves into a quarantine either comes from its old apiary or is refused" {
+  is_replacement = each(false, true)
+  at_every_lead((round, lead, ida, _) => {
+    (yard, hive, closed) = (round.yard, round.yard.hives[1], new_quarantined_apiary(round, ida))
+    replies = race(lead, i => {
+      if i == 1 { return move_hive(yard.keeper, hive, closed) }
+      if is_replacement { yard.replace(round.weak, hive) } else { yard.place(round.contract, hive) }
+    })
+
+    expect replies[1].status() == 200
+    is_placed = replies[0].status() == 201
+    if is_placed {
+      expect replies[0].int_at("apiary_id") == yard.apiary
+    } else {
+      expect refusal(replies[0]) == "apiary_quarantined"
+    }
+
+    is_placed
+  })
+}
+
+test "a hive that's sent to two contracts while it's moved goes to one" {
+  at_every_lead((round, lead, _, gus) => {
+    (yard, hive) = (round.yard, round.yard.hives[1])
+    creek = new_apiary(yard.keeper, "creek {round.contract}")
+    contracts = [round.contract, new_contract(gus)]
+    (moved, replies) = tasks.all(
+      () => move_hive(yard.keeper, hive, creek),
+      () => race(lead, i => yard.place(contracts[i], hive)),
+    )
+
+    expect moved.status() == 200 and replies.map(outcome_of).sorted() == ["201", "hive_in_use"]
+    replies[0].status() == 201
+  })
+}
+
+test "a hive that's moved twice at once, once into a quarantine, ends up there" {
+  at_every_lead((round, lead, ida, _) => {
+    (keeper, hive) = (round.yard.keeper, round.yard.hives[1])
+    apiaries = [new_apiary(keeper, "creek {round.contract}"), new_quarantined_apiary(round, ida)]
+    outcomes = race(lead, i => move_hive(keeper, hive, apiaries[i])).map(outcome_of)
+    expect outcomes == ["200", "200"] or outcomes == ["apiary_quarantined", "200"]
+    expect hives_in(ida, apiaries[1]) == [hive]
+    outcomes[0] == "200"
+  })
+}
+
+test "two apiaries swap their hives at once, with no deadlock" {
+  with_server(() => {
+    ridge = scenes.new_yard("ann")
+    yards = [copy ridge, add_yard(ridge.keeper, "creek")]
+    began = Clock.now()
+    replies = tasks.map_index(8, i => {
+      move_hive(ridge.keeper, yards[i % 2].hives[i / 2], yards[1 - i % 2].apiary)
+    })
+
+    // A deadlock would take a second to be noticed.
+    expect replies.all(reply => reply.status() == 200) and Clock.now() - began < 1s
+    for i in 0..2 {
+      expect hives_in(ridge.keeper, yards[i].apiary) == yards[1 - i].hives
+    }
   })
 }
 
