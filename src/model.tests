@@ -81,12 +81,17 @@ data Booked {
   is_released: Bool = false,
 }
 
-// Each quarantine that stands has its yard and its id.
+// Each quarantine that stands has its yard and its id. `homes` has the yard that each hive is in.
 data Model {
   today: Int = 0,
   placed: List<Placed> = [],
   booked: List<Booked> = [],
   quarantines: List<(Int, Int)> = [],
+  homes: Map<Int, Int>,
+}
+
+fn Model.is_quarantined(self, yard: Int) -> Bool {
+  @quarantines.any(quarantine => quarantine.0 == yard)
 }
 
 fn Model.has_ended(self, deal: Int) -> Bool { @today > deals[deal].days.1 }
@@ -141,11 +146,11 @@ fn first_of(ordered: Rules, others: Rules = []) -> Rules {
   if ordered.first_where(rule => rule.1) is some(broken) { [broken] } else { others }
 }
 
-fn Model.supply_rules(self, deal: Int, yard: Int, hive: Int) -> Rules {
+fn Model.supply_rules(self, deal: Int, hive: Int) -> Rules {
   served = @placed.filter(other => other.hive == hive and not other.is_cancelled)
   is_in_use = served.any(other => not @has_ended(other.deal) and @replacement_of(other) is none)
   @date_rules(deal) + [
-    ("apiary_quarantined", @quarantines.any(quarantine => quarantine.0 == yard)),
+    ("apiary_quarantined", @is_quarantined(@homes[hive])),
     ("hive_already_used", served.any(other => other.deal == deal)),
     ("hive_in_use", is_in_use),
   ]
@@ -182,7 +187,7 @@ data Season {
   growers: List<TestClient>,
   inspector: TestClient,
   contracts: List<Int>,
-  model: Model = Model {},
+  model: Model,
 }
 
 fn date_of(day: Int) -> Text { "2027-03-0{day + 1}" }
@@ -200,7 +205,12 @@ fn new_season() -> Season {
 
   keepers = [join("ann", :beekeeper), join("bo", :beekeeper)]
   yards = List.filled_by(4, yard => add_yard(keepers[keeper_of(yard)], "yard {yard}"))
-  Season { yards, growers, inspector: join("ida", :inspector), contracts }
+  var homes = Map<Int, Int>()
+  for at, yard in yards {
+    for hive in yard.hives { homes[hive] = at }
+  }
+
+  Season { yards, growers, inspector: join("ida", :inspector), contracts, model: Model { homes } }
 }
 
 // Returns the row's id, if the request breaks no rule. A refusal has to name one that it breaks.
@@ -214,8 +224,10 @@ fn outcome(reply: Reply, rules: Rules, success: Int = 201) -> Int? {
   none
 }
 
-fn Season.place(edit self, deal: Int, yard: Int, pick: Int) {
-  hive = @yards[yard].hives[pick]
+// `pick` chooses among the hives that were registered in `first_yard`.
+fn Season.place(edit self, deal: Int, first_yard: Int, pick: Int) {
+  hive = @yards[first_yard].hives[pick]
+  yard = @model.homes[hive]
   was_booked = @model.booked.any(it => it.deal == deal and it.keeper == keeper_of(yard))
   if deals[deal].is_booked_only and not was_booked {
     expect @yards[yard].place(@contracts[deal], hive).status() == 404
@@ -226,8 +238,7 @@ fn Season.place(edit self, deal: Int, yard: Int, pick: Int) {
   is_closed = deals[deal].deliver_by is some(last_day) and @model.today > last_day
   var rules = first_of(
     @model.date_rules(deal) + [("delivery_closed", is_closed)],
-    @model.supply_rules(deal, yard, hive)
-      + [("contract_full", filled.size >= deals[deal].hive_count)],
+    @model.supply_rules(deal, hive) + [("contract_full", filled.size >= deals[deal].hive_count)],
   )
 
   booking = @model.booking_for(deal, keeper_of(yard))
@@ -304,10 +315,10 @@ fn Season.inspect(edit self, at: Int, frames: Int) {
 // `pick` chooses among the hives of both of the beekeeper's yards.
 fn Season.replace(edit self, at: Int, pick: Int) {
   weak = @model.placed[at]
-  yard = keeper_of(weak.yard) * 2 + pick / 4
-  hive = @yards[yard].hives[pick % 4]
+  hive = @yards[keeper_of(weak.yard) * 2 + pick / 4].hives[pick % 4]
+  yard = @model.homes[hive]
   is_strong = weak.seen.last() is some(latest) and latest.frames >= deals[weak.deal].min_frames
-  others = @model.supply_rules(weak.deal, yard, hive) + [
+  others = @model.supply_rules(weak.deal, hive) + [
     ("is_replacement", weak.replaces is not none),
     ("already_replaced", @model.replacement_of(weak) is not none),
     ("not_inspected", weak.seen.is_empty()),
@@ -334,6 +345,20 @@ fn Season.cancel(edit self, at: Int) {
 
   _ = outcome(@yards[placed.yard].cancel(placed.id), rules, success: 200) else return
   @model.placed[at].is_cancelled = true
+}
+
+// The beekeeper of the yard `to` asks for the move, whoever's the hive is.
+fn Season.move(edit self, hive: Int, to: Int) {
+  from = @model.homes[hive]
+  reply = scenes.move_hive(@yards[to].keeper, hive, @yards[to].apiary)
+  if keeper_of(from) != keeper_of(to) {
+    expect reply.status() == 404
+    return
+  }
+
+  rules: Rules = [("apiary_quarantined", from != to and @model.is_quarantined(from))]
+  _ = outcome(reply, rules, success: 200) else return
+  @model.homes[hive] = to
 }
 
 fn Season.declare(edit self, yard: Int) {
@@ -403,8 +428,9 @@ fn Season.expect_placements(self, deal: Int) {
   expect listed.int_at("items.size") == expected.size
   for at, placed in expected {
     path = "items.{at}"
-    is_quarantined = @model.quarantines.any(quarantine => quarantine.0 == placed.yard)
+    is_quarantined = @model.is_quarantined(placed.yard)
     expect listed.int_at("{path}.hive_id") == placed.hive
+    expect listed.int_at("{path}.apiary_id") == @yards[placed.yard].apiary
     expect listed.int_at("{path}.slot") == placed.slot
     expect (listed.json_at("{path}.cancelled_at") != "null") == placed.is_cancelled
     expect listed.json_at("{path}.apiary_is_quarantined") == "{is_quarantined}"
@@ -503,5 +529,48 @@ test "the server agrees with the model through a season with bookings" {
     // A season that never draws on a booking, or never releases one, would test too little.
     expect season.model.placed.any(placed => placed.booking is not none)
     expect season.model.booked.any(booked => booked.is_released)
+  })
+}
+
+fn Season.expect_hives(self, yard: Int) {
+  listed = @inspector.get("/apiaries/{@yards[yard].apiary}/hives")
+  expect scenes.ids(listed)
+    == @model.homes.keys().filter(hive => @model.homes[hive] == yard).sorted()
+}
+
+test "the server agrees with the model through a season with moves" {
+  set_time_limit(5m)
+  seed = each(u64(1), 2, 3, 4)
+  with_server(() => {
+    var season = new_season(), rng = random.new(seed)
+    for _ in 0..4 {
+      for _ in 0..70 {
+        placed = season.model.placed.size
+        match rng.below(20) {
+          0..=4 => season.place(rng.below(open_deal_count), rng.below(4), rng.below(4))
+          5..=7 if placed > 0 => {
+            at = rng.below(placed)
+            season.inspect(at, rng.below(9))
+            season.replace(at, rng.below(8))
+          }
+          8 if placed > 0 => season.cancel(placed - 1)
+          9 => season.declare(rng.below(4))
+          10..=11 => season.lift(rng.below(4))
+          else => {
+            season.move(season.yards[rng.below(4)].hives[rng.below(4)], rng.below(4))
+            season.expect_report(rng.below(2))
+          }
+        }
+      }
+
+      for yard in 0..4 { season.expect_hives(yard) }
+      for deal in 0..deals.size { season.expect_placements(deal) }
+      scenes.pass_days(1)
+      season.model.today += 1
+    }
+
+    // A season in which no hive moves before it's placed, or none after, would test too little.
+    expect season.model.placed.any(placed => not season.yards[placed.yard].hives.has(placed.hive))
+    expect season.model.placed.any(placed => season.model.homes[placed.hive] != placed.yard)
   })
 }
