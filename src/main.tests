@@ -126,7 +126,10 @@ fn set_up(name: Str) -> Customer {
   _ = created(sample(inspector, created(yard.place(contract, yard.hives[3])), 1))
   _ = inspector.post("/quarantines/{new_quarantine(inspector, yard.apiary)}/lift", "")
   _ = grower.delete("/contracts/{new_contract(grower)}")
-  _ = scenes.move_hive(yard.keeper, yard.hives[3], scenes.new_apiary(yard.keeper, "{name} creek"))
+
+  // This hive is moved, and left free to replace the weak one.
+  creek = scenes.new_apiary(yard.keeper, "{name} creek")
+  _ = scenes.move_hive(yard.keeper, scenes.new_hive(yard.keeper, creek, "{name} 4"), yard.apiary)
 
   // Of these bookings, one is left offered, one accepted and one released.
   booked = new_contract(grower, hive_count: 9)

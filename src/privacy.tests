@@ -109,6 +109,7 @@ test "where a rented hive is moved to is hidden from its grower and from other b
 
     expect scenes.move_hive(bo.keeper, ann.hives[0], bo.apiary).status() == 404
     expect bo.replace(placed, bo.hives[1]).status() == 404
+    expect gus.post("/placements/{placed}/replacement", `{"hive_id":2}`).status() == 403
   })
 }
 
