@@ -1,7 +1,8 @@
 #!/usr/bin/env python3
 """Runs a season on two copies of the built server that share a database, with requests that race.
 
-A tenth of the placements are cancelled and made again. Then every hive is found weak and replaced.
+A tenth of the placements are cancelled and made again. Then every hive is found weak and replaced,
+and the replacements are moved to another apiary.
 A second contract is then filled under a booking, while a stranger tries for its slots.
 The argument is the contract's hive count. PROGRAM, PORT and an empty DATABASE_URL have to be set.
 """
@@ -140,11 +141,22 @@ def season():
     shown = owed["contracts"][0]["inspections"]
     assert sorted(shown, key=lambda row: row["id"]) == sorted(latest, key=lambda row: row["id"])
 
+    # Every tenth move is sent to both copies.
+    creek = add(keeper, "/apiaries", {"name": "Creek"})["id"]
+    moving = sorted(placement["hive_id"] for placement in replacements + replacements[::10])
+    moved = at_once("moves", len(moving), lambda i: call(
+        keeper, "POST", f"/hives/{moving[i]}/move", {"apiary_id": creek}, i))
+    assert all((status, hive.get("apiary_id")) == (200, creek) for status, hive in moved)
+    listed = get(keeper, f"/apiaries/{creek}/hives")["items"]
+    assert [hive["id"] for hive in listed] == sorted(set(moving))[:500]
+    assert get(grower, "/owed")["items"] == [owed]
+
     for token in [keeper, grower, inspector]:
         page = get(token, f"/contracts/{contract}/placements")
         assert len(page["items"]) == min(500, 2 * HIVES + len(mistakes))
+        assert all(placement["apiary_id"] == apiary for placement in page["items"])
         assert len(get(token, f"/placements/{placed[0]['id']}/inspections")["items"]) == 1
-    assert len(get(keeper, f"/apiaries/{apiary}/hives")["items"]) == min(500, len(hives))
+    assert len(get(keeper, f"/apiaries/{apiary}/hives")["items"]) == min(500, len(hives) - HIVES)
     assert get(grower, f"/contracts/{contract}")["hives_placed"] == HIVES
 
 
