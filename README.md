@@ -12,7 +12,7 @@ Postgres 14 or later has to be installed.
 
 HOST and PORT say where it listens, and HOSTS lists the names that it answers to. Any number of copies can share a database. Each goes by its own clock, so keep those in step.
 
-To upgrade from a build that has no bookings, stop all of its copies first, since they would give held slots away and show `booked_only` contracts to every beekeeper. The new build then migrates the database, and the old one won't start on it again.
+To upgrade from a build that can't move hives, stop all of its copies first. They would fail to save placements, and show the wrong apiary for a hive that has moved. One that has no bookings would also give held slots away and show `booked_only` contracts to every beekeeper. The new build then migrates the database, which took about 10 s with 200,000 placements, and the old one won't start on it again.
 
 While it runs on a new database, try this in a shell that has the same ADMIN_TOKEN:
 
@@ -51,6 +51,7 @@ curl -s 127.0.0.1:8080/owed -H "Authorization: Bearer $gus"    # Ann is owed 195
 | `GET /beekeepers` | grower | Each one's `id` and `name` |
 | `POST /apiaries` | beekeeper | `name` |
 | `POST /apiaries/:id/hives` | its beekeeper | `tag` |
+| `POST /hives/:id/move` | its beekeeper | `apiary_id`, another of their own. Shows the hive, which keeps its id, its tag and any contract that it's on. It can't leave a quarantined apiary |
 | `GET /apiaries`, `GET /apiaries/:id/hives` | its beekeeper, inspectors | |
 | `POST /apiaries/:id/quarantines` | inspector | `reason` |
 | `POST /quarantines/:id/lift` | inspector | |
@@ -65,7 +66,7 @@ curl -s 127.0.0.1:8080/owed -H "Authorization: Bearer $gus"    # Ann is owed 195
 | `POST /contracts/:id/placements` | beekeeper | `hive_id`. Taken through `deliver_by`, in UTC, under a booking or in a spare slot |
 | `POST /placements/:id/replacement` | its beekeeper | `hive_id` |
 | `POST /placements/:id/cancel` | its beekeeper | Cancels a placement that's under 24 hours old, hasn't been inspected and isn't a replacement, until the contract ends |
-| `GET /contracts/:id/placements` | its grower, inspectors, and beekeepers for their own hives | Each hive's `latest_frames`, its replacement, `apiary_is_quarantined`, `booking_id` and `cancelled_at`. Cancelled placements stay in the list |
+| `GET /contracts/:id/placements` | its grower, inspectors, and beekeepers for their own hives | Each hive's `latest_frames`, its replacement, `booking_id` and `cancelled_at`. `apiary_id` and `apiary_is_quarantined` are about the apiary that it was placed from, even if it has moved since. Cancelled placements stay in the list |
 | `POST /placements/:id/inspections` | inspector | `frames` |
 | `GET /placements/:id/inspections` | its beekeeper and grower, inspectors | All of them, oldest first |
 | `GET /owed` | grower | Each beekeeper's `amount`, and for each contract its hives, average, band, amount and the inspections that count. `?contract_id=` narrows it to one |
@@ -75,7 +76,7 @@ curl -s 127.0.0.1:8080/owed -H "Authorization: Bearer $gus"    # Ann is owed 195
 - A write that a rule refuses gets 409, with a `code` such as `apiary_quarantined` or `is_replacement`. The wrong role gets 403, and someone else's row gets 404.
 - A write that's repeated with the same `Idempotency-Key` header is only done once, apart from a request for a token.
 - A contract has up to 100,000 hives, a hive up to 100 frames, and a rate is up to 1,000,000.00. Amounts have two decimal places, in whatever currency the parties use. Accounts have no quotas, since the admin chooses who gets one.
-- A hive is known only by its beekeeper's word. One who registers a quarantined hive again, under another tag and apiary, can place it.
+- A hive is known only by its beekeeper's word. One who registers a quarantined hive again, under another tag and apiary, can place it. So can one who reports a move, truly or not, before a quarantine is declared.
 - No other program may write to the database. It takes a writer's word for a row's time, so one that backdated a row could change what's owed on a contract that has ended.
 - Once `/owed` shows `has_ended` for a contract, its amounts are final.
 - A placement takes no longer as its booking fills. An offer, a placement with no booking and `GET /contracts/:id` each add up the contract's bookings that still hold slots, which took about 20 ms with 100,000 of them. Withdrawing a contract with that many took 5 s.
@@ -94,32 +95,35 @@ curl -s 127.0.0.1:8080/owed -H "Authorization: Bearer $gus"    # Ann is owed 195
 - No route saves a booking that would take the filled and held slots past the hive count, or whose `due_on` is past or outside `starts_on` through `deliver_by`.
 - No route accepts or releases a booking that's released or past its `due_on`, or accepts one twice. None releases an accepted booking for anyone but its beekeeper.
 - The checks for those six rules refuse nothing else. That a route then saves the row is only tested.
-- A placement or a replacement is saved in a transaction that has called for its contract's lock, and then for that of the hive's own apiary. The lowest free slot, the booking and the held slots, or else the hive that's being replaced, were read after the first. The new hive's quarantines and other contracts, and the time, were read after both.
+- A placement or a replacement is saved in a transaction that has called for its contract's lock, then for the new hive's, and then for that of the apiary where that hive was found. The lowest free slot, the booking and the held slots, or else the hive that's being replaced, were read after the first. The new hive's quarantines and other contracts, and the time, were read after all three.
+- No route moves a hive unless it and its new apiary were looked up as the same beekeeper's, and its old apiary was found free of quarantine. That was read after calling for the hive's lock and then for that apiary's, in the transaction that saves the move. That other moves are taken is only tested.
 - An inspection's placement and its time were read after calling for the contract's lock, in the transaction that saves it, and so were a cancellation's. A quarantine is dated and saved after calling for its apiary's.
 - An offer's count of slots, the booking that's being accepted or released, and the time of each were read after calling for the contract's lock, in the transaction that saves it.
 - `/owed` reads its rows after calling to wait for the last writes to any contract that has ended.
 
-**Where the proofs stop.** They don't see into SQL, so the statements that take those locks, find those rows and save the result are only tested. That includes finding a hive's apiary, its latest inspection and the lowest free slot. It also includes leaving cancelled placements out of `/owed`, `hives_placed` and a hive's other contracts. And it includes counting filled and held slots, choosing the booking to draw on, and keeping `delivered` equal to a booking's placements, so NOTES.md's rules 12 to 14 rest on tests as well as proofs. Pairing a hive with its replacement, and sorting the slots and the amounts by beekeeper, are only tested too. "No route" means none that uses today's src/access.stet, since a function that's added there could give out another way to write to a table.
+**Where the proofs stop.** They don't see into SQL, so the statements that take those locks, find those rows and save the result are only tested. That includes finding a hive's apiary, whose they are, its quarantines, its latest inspection and the lowest free slot. It also includes leaving cancelled placements out of `/owed`, `hives_placed` and a hive's other contracts. And it includes counting filled and held slots, choosing the booking to draw on, and keeping `delivered` equal to a booking's placements, so NOTES.md's rules 12 to 14 rest on tests as well as proofs. Pairing a hive with its replacement, and sorting the slots and the amounts by beekeeper, are only tested too. "No route" means none that uses today's src/access.stet, since a function that's added there could give out another way to write to a table.
 
 **Checked on every call:** that the hive which is being replaced or inspected, or whose placement is being cancelled, is on the contract that was locked, as is a booking that's being accepted or released. If it weren't, the request would fail and save nothing.
 
 **Checked by the database** at every commit, whoever writes:
 - The rules above for what's saved as a placement, a replacement, an inspection or a cancellation, though not for the locks or for held slots. It goes by the time in the row, so it wouldn't notice one that another program had backdated.
-- No hive, contract, band or inspection is edited, and no placement or inspection is deleted. The only change to a placement is a single cancellation, which sets `cancelled_at`.
+- No contract, band or inspection is edited, and no placement or inspection is deleted. The only change to a placement is a single cancellation, which sets `cancelled_at`.
+- The only change to a hive is a move to another of its beekeeper's apiaries, and never out of a quarantined one. A new placement names the apiary that its hive is in.
 - A slot has one original at most that isn't cancelled, so a contract never has more than its hive count.
 - A placement draws only on its own beekeeper's booking on that contract, which is accepted, and neither released nor past its `due_on`. A replacement draws on none, and `delivered` never passes a booking's hive count.
 - A booking is due from `starts_on` through `deliver_by`, and its terms never change. It's accepted once and released once at most, neither after `due_on`, and is only deleted with its contract.
 - A quarantine is never deleted, and the only change to one is a single lift, which says who lifted it and when.
 
 **Only tested:**
-- Who may see and do what. src/privacy.tests also checks that no reply to an outsider, even a refusal, changes with a hive's strength, another grower's rates, a quarantine's reason or a `booked_only` contract that they were never booked on.
-- Requests that race, and lost replies. src/races.tests races a replacement with a quarantine, and with a placement of either of its hives on another contract. It also races a cancellation with an inspection, another cancellation, and placements of its hive or in its slot. And it races an offer with another and with a placement, an acceptance with a release and a withdrawal, and a release with a placement.
+- Who may see and do what. src/privacy.tests also checks that no reply to an outsider, even a refusal, changes with a hive's strength, another grower's rates, a quarantine's reason, where a rented hive was moved to, or a `booked_only` contract that they were never booked on.
+- Requests that race, and lost replies. src/races.tests races a replacement with a quarantine, and with a placement of either of its hives on another contract. It also races a cancellation with an inspection, another cancellation, and placements of its hive or in its slot. And it races an offer with another and with a placement, an acceptance with a release and a withdrawal, and a release with a placement. Moves race a quarantine, placements, a replacement and each other.
 - Which code a cancellation, a booking or an unbooked placement gets when several apply.
 - That a contract with an accepted booking isn't withdrawn.
 - That a cancelled placement is never paid for.
+- That a move changes neither what's owed nor what a placement shows, even one from before moves, in src/moves.tests.
 - That an ended contract's amounts are final. src/midnight.tests races `/owed` with placements, inspections and cancellations at midnight.
 - That no list sends a statement for each beekeeper, hive or inspection, in src/large.tests.
 - That hiding a `booked_only` contract doesn't read the bookings of other contracts, in src/access.tests.
-- That the whole server agrees with a plain model through random seasons, on contracts with different terms and beekeepers with several apiaries, with and without bookings.
+- That the whole server agrees with a plain model through random seasons, on contracts with different terms and beekeepers with several apiaries, with and without bookings and moves.
 - That contracts and placements from before `deliver_by` and bookings still work, in src/delivery.tests.
 - Two copies of the built program on one database, in test/season.py. slow/largest.sh does the same for the largest contract, and checks that placing doesn't slow down as the largest booking fills.
