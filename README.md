@@ -74,7 +74,7 @@ curl -s 127.0.0.1:8080/owed -H "Authorization: Bearer $gus"    # Ann is owed 195
 
 - A list has `items`, and a `next` to send as `?after=` if there are more. `?limit=` is 500 at most.
 - A write that a rule refuses gets 409, with a `code` such as `apiary_quarantined` or `is_replacement`. The wrong role gets 403, and someone else's row gets 404.
-- A write that's repeated with the same `Idempotency-Key` header is only done once, apart from a request for a token.
+- A write that's repeated within a day with the same `Idempotency-Key` header is only done once, apart from a request for a token. After a day, it's done again.
 - A contract has up to 100,000 hives, a hive up to 100 frames, and a rate is up to 1,000,000.00. Amounts have two decimal places, in whatever currency the parties use. Accounts have no quotas, since the admin chooses who gets one.
 - A hive is known only by its beekeeper's word. One who registers a quarantined hive again, under another tag and apiary, can place it. So can one who reports a move, truly or not, before a quarantine is declared.
 - No other program may write to the database. It takes a writer's word for a row's time, so one that backdated a row could change what's owed on a contract that has ended.
@@ -84,24 +84,43 @@ curl -s 127.0.0.1:8080/owed -H "Authorization: Bearer $gus"    # Ann is owed 195
 
 ## What's proved, checked and tested
 
-**Proved,** for whatever rows were read from the database:
-- A beekeeper's amount on a contract is their number of slots times the rate of the highest band that the exact average reaches, or nothing if it reaches none. A slot is a hive with its replacement, if it has one, and gives the average one reading at most.
-- That amount comes from the bands and slots that were fetched for that same contract, and comes with the number of hives, the band and the inspections that made it.
-- It's never negative. If a contract's rates rise with strength, a higher average never earns less for as many slots. A beekeeper's total is the sum of their contracts' amounts.
-- No route saves a placement or a replacement outside the contract's dates, from a quarantined apiary, or of a hive that's on another contract or has been on this one, cancelled placements aside. None fills a new slot after `deliver_by`, or beyond the contract's hive count. None replaces a hive unless it's an original, neither cancelled nor yet replaced, whose latest inspection is below the minimum.
-- No route saves an inspection outside the contract's dates, or of a placement that has been replaced or cancelled.
-- No route cancels a placement after its contract's last day, or one that has been inspected, is a replacement, is already cancelled, or is 24 hours old or more.
-- No route fills a slot of a `booked_only` contract unless a booking was found to draw on. On another contract, none fills a slot without one if the filled and held slots were found to reach the hive count.
-- No route saves a booking that would take the filled and held slots past the hive count, or whose `due_on` is past or outside `starts_on` through `deliver_by`.
-- No route accepts or releases a booking that's released or past its `due_on`, or accepts one twice. None releases an accepted booking for anyone but its beekeeper.
-- The checks for those six rules refuse nothing else. That a route then saves the row is only tested.
-- A placement or a replacement is saved in a transaction that has called for its contract's lock, then for the new hive's, and then for that of the apiary where that hive was found. The lowest free slot, the booking and the held slots, or else the hive that's being replaced, were read after the first. The new hive's quarantines and other contracts, and the time, were read after all three.
-- No route moves a hive unless it and its new apiary were looked up as the same beekeeper's, and its old apiary was found free of quarantine. That was read after calling for the hive's lock and then for that apiary's, in the transaction that saves the move. That other moves are taken is only tested.
-- An inspection's placement and its time were read after calling for the contract's lock, in the transaction that saves it, and so were a cancellation's. A quarantine is dated and saved after calling for its apiary's.
-- An offer's count of slots, the booking that's being accepted or released, and the time of each were read after calling for the contract's lock, in the transaction that saves it.
-- `/owed` reads its rows after calling to wait for the last writes to any contract that has ended.
+The proofs take the database's answers on trust, so read "Where the proofs stop" along with them. A *slot* is one of the hives that a contract asks for, and a hive shares its slot with its replacement.
 
-**Where the proofs stop.** They don't see into SQL, so the statements that take those locks, find those rows and save the result are only tested. That includes finding a hive's apiary, whose they are, its quarantines, its latest inspection and the lowest free slot. It also includes leaving cancelled placements out of `/owed`, `hives_placed` and a hive's other contracts. And it includes counting filled and held slots, choosing the booking to draw on, and keeping `delivered` equal to a booking's placements, so NOTES.md's rules 12 to 14 rest on tests as well as proofs. Pairing a hive with its replacement, and sorting the slots and the amounts by beekeeper, are only tested too. "No route" means none that uses today's src/access.stet, since a function that's added there could give out another way to write to a table.
+**Proved, of what's owed:**
+- A beekeeper's amount on a contract is their number of slots times the rate of the highest band that the exact average reaches. If it reaches none, the amount is nothing.
+- A slot gives the average one reading at most: the replacement's, or until there is one, the original's.
+- Each amount comes from its own contract's bands and slots. It's shown with the number of hives, the band and the inspections that made it.
+- An amount is never negative. If a contract's rates rise with strength, a higher average never earns less for as many slots.
+- A beekeeper's total is the sum of the amounts that are listed under it.
+
+**Proved, of what's saved:**
+- No hive is placed, even as a replacement, outside the contract's dates or from a quarantined apiary.
+- No hive is placed, even as a replacement, if it's on another contract or has been on this one. Cancelled placements don't count.
+- No new slot is filled after `deliver_by`, or beyond the contract's hive count.
+- Without a booking, no slot is filled on a `booked_only` contract, or on one whose slots are all filled or held.
+- A hive is only replaced if its latest inspection is below the minimum. A replacement, a hive that's already been replaced and a cancelled placement never are.
+- No hive is inspected outside the contract's dates, or once its placement has been replaced or cancelled.
+- A placement is only cancelled once, in its first 24 hours, and not after the contract's last day. A replacement or an inspected hive never is.
+- No booking is offered for more slots than are spare, or with a `due_on` that's past or outside `starts_on` through `deliver_by`.
+- No booking is accepted twice, and none is accepted or released once it's released or past its `due_on`. Only its beekeeper releases an accepted one.
+- A request to move a hive only moves it to an apiary of the same beekeeper's, and never out of a quarantined one.
+
+Apart from a move's, the checks for these rules are also proved to refuse nothing else.
+
+**Proved, of the order of a request's steps.** A write asks for its locks in the transaction that saves it:
+- Placing, replacing, inspecting and cancelling each ask for the contract's lock first, as do offering, accepting and releasing a booking. Only then do they read the time, and the slots, placement or booking that they're judged on.
+- A placement or a replacement next asks for the new hive's lock, and then for its apiary's. Only then does it read the time, and look for quarantines and the hive's other contracts.
+- A move asks for the hive's lock, and then for its old apiary's, before it looks for a quarantine. A new quarantine is dated and saved after asking for its apiary's lock.
+- `/owed` reads its rows after the step that waits for an ended contract's last writes.
+
+**Where the proofs stop.** They don't see into SQL, and they leave out some of the code around it. So these are only tested:
+- **Finding the facts.** That includes who owns a hive or an apiary, where a hive is, its quarantines, its other contracts and its latest inspection, and leaving out cancelled placements.
+- **Counting slots.** That includes the lowest free slot, the filled and held slots, the booking to draw on, and its `delivered`. So NOTES.md's rules 12 to 14 rest on tests as well as proofs.
+- **Locking and waiting.** It's proved that those steps are called, but not that they hold anyone up.
+- **Saving.** That a request which passes its checks is saved, with the values that were sent and checked, and that it changes nothing else. For example, no proof says that registering a tag again doesn't move its hive.
+- **Putting `/owed` together.** That it lists every beekeeper and contract that it should, pairs each hive with its replacement, gives each beekeeper their own slots and amounts, and shows the right `average_frames`, `status` and `has_ended`.
+
+The proofs about writes cover a route that's added later too, unless src/access.stet gives it a new way to write to a table.
 
 **Checked on every call:** that the hive which is being replaced or inspected, or whose placement is being cancelled, is on the contract that was locked, as is a booking that's being accepted or released. If it weren't, the request would fail and save nothing.
 
