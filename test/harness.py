@@ -44,6 +44,18 @@ def get(token, path):
     return body
 
 
+def read_list(token, path):
+    """Returns each page's items."""
+    pages, after = [], ""
+    while True:
+        status, page = call(token, "GET", f"{path}?limit=500{after}")
+        assert status == 200, (path, status, page)
+        pages.append(page["items"])
+        if not page.get("next"):
+            return pages
+        after = f"&after={page['next']}"
+
+
 def add(token, path, body=None, copy=0):
     status, added = call(token, "POST", path, body, copy)
     assert status == 201, (path, status, added)
@@ -67,6 +79,17 @@ def accepted(replies, refusal, success=201):
     for status, body in replies:
         assert status == success or (status, body.get("code")) == (409, refusal), (status, body)
     return [body for status, body in replies if status == success]
+
+
+def psql(statements):
+    return subprocess.run(
+        ["psql", "-XAtq", "-v", "ON_ERROR_STOP=1", os.environ["DATABASE_URL"]],
+        input=statements, text=True, stdout=subprocess.PIPE, check=True).stdout
+
+
+def analyze(tables):
+    """This reads every row, since a sample could give each run different plans."""
+    psql(f"set default_statistics_target = 1000; analyze {tables}")
 
 
 def wait_until_up(port):
@@ -95,6 +118,7 @@ def serving():
             wait_until_up(port)
         yield
     finally:
+        vars(local).clear()
         for server in servers:
             server.terminate()
             server.wait()
