@@ -16,6 +16,8 @@ import server/verbs { NoDatabase }
 import ./apiaries { Hive }
 import ./bookings { Booking }
 import ./contracts { Contract }
+import ./pay { Inspection }
+import ./placements { Placement }
 
 // ## Callers
 
@@ -187,7 +189,7 @@ pub Hives is row_ids.Table {
 pub fn Party.hives(self) -> sql.Rows<Hives> {
   Hives.rows().read_only().where(match @role {
     :beekeeper => "beekeeper_id = {@id}"
-    :grower => "exists (select 1 from {@placements()} where placement.hive_id = hive.id)"
+    :grower => "false"
     :inspector => "true"
   })
 }
@@ -362,6 +364,31 @@ pub fn Beekeeper.placements(self) -> sql.Writable<Placements, sql.Everyone> {
   Placements.rows().restrict_to("beekeeper_id = {@id}")
 }
 
+// Whoever may see a placement may see its hive, its replacement and its inspections, so those are
+// looked up by their keys alone. Given a beekeeper to test too, Postgres may search all of a new
+// one's rows for each placement, believing that there are none. The `limit` has it look up each
+// hive by itself, where with a plain join it may read them all for every page.
+pub fn Party.shown_placements(self) -> sql.Rows<Placement> {
+  """
+    select placement.id, placement.contract_id, placement.slot, placement.beekeeper_id,
+      placement.hive_id, hive.tag as hive_tag, placement.apiary_id, placement.placed_at,
+      placement.cancelled_at, placement.replaces_id, placement.booking_id,
+      exists (
+        select 1 from {quarantined()} closed where closed.apiary_id = placement.apiary_id
+      ) as apiary_is_quarantined,
+      (
+        select inspection.frames from {Inspections.rows()}
+        where inspection.placement_id = placement.id order by inspection.id desc limit 1
+      ) as latest_frames,
+      (
+        select later.id from {Placements.rows()} later where later.replaces_id = placement.id
+      ) as replaced_by_id
+    from {@placements()} cross join lateral (
+      select * from {Hives.rows()} where hive.id = placement.hive_id limit 1
+    ) hive
+    """
+}
+
 // ## Slots
 
 // A contract's slots are filled from 1 up, by all of its beekeepers. This table lists those that a
@@ -440,10 +467,25 @@ pub fn opening(edit tx: Tx, keeper: Beekeeper, id: Id<Contracts>, today: Date) -
 pub type Inspections {}
 Inspections is tables.Shared { name = "inspection" }
 
-pub fn Party.inspections(self) -> sql.Rows<Inspections> {
-  Inspections.rows()
-    .read_only()
-    .where("exists (select 1 from {@placements()} where placement.id = inspection.placement_id)")
+// Whoever has found a placement may see its inspections.
+pub fn inspections_of(placed: Placement) -> sql.Rows<Inspection> {
+  """
+    select inspection.*, {placed.hive_id}::bigint as hive_id
+    from {Inspections.rows()} where placement_id = {placed.id}
+    """
+}
+
+pub data Latest is Row { slot: Int, is_replacement: Bool, inspection: Inspection }
+
+pub fn latest_inspections(placed: sql.Rows<Placements>) -> sql.Rows<Latest> {
+  """
+    select placement.slot, placement.replaces_id is not null as is_replacement, placement.hive_id,
+      latest.*
+    from {placed} cross join lateral (
+      select * from {Inspections.rows()}
+      where inspection.placement_id = placement.id order by inspection.id desc limit 1
+    ) latest
+    """
 }
 
 pub fn Inspector.inspections(self) -> sql.Writable<Inspections, sql.Everyone> {

@@ -1,6 +1,5 @@
 // Inspectors sample placed hives. A mistake is corrected by inspecting the hive again.
 import json { Json }
-import sql
 import time
 import server/db { Page, Tx }
 import server/http { Created }
@@ -19,13 +18,6 @@ pub fn add_routes(edit router: http.Router<Text>) {
   router.change("POST /placements/:id/inspections", inspect)
 }
 
-fn seen_by(party: Party) -> sql.Rows<Inspection> {
-  """
-    select inspection.*, placement.hive_id
-    from {party.inspections()} join {party.placements()} on placement.id = inspection.placement_id
-    """
-}
-
 fn list_inspections(
   party: Party,
   edit tx: Tx,
@@ -33,7 +25,7 @@ fn list_inspections(
   paging: Paging,
 ) -> Page<Inspection> {
   placement = placements.find(edit tx, party, id)
-  tx.page<Inspection>(seen_by(party).where("placement_id = {placement.id}"), "id", paging.page())
+  tx.page<Inspection>(access.inspections_of(placement), "id", paging.page())
 }
 
 data NewInspection is Json { frames: Frames }
@@ -72,5 +64,5 @@ fn record(
     values ({placement.id}, {inspector.id}, {frames}, {now}) returning id
     """))
 
-  row.required(tx.find<Inspection>(seen_by(inspector.party()), added))
+  row.required(tx.find<Inspection>(access.inspections_of(placement), added))
 }

@@ -7,7 +7,7 @@ import server/db { Page, Tx }
 import server/http
 import server/row_ids { Id }
 import server/verbs { Verbs }
-import ./access { Contracts, Grower, Party, Placements, Supplier }
+import ./access { Contracts, Grower, Latest, Party, Placements, Supplier }
 import ./contracts { Contract }
 import ./inputs { Paging }
 import ./pay { Average, Band, Earnings, Inspection, Money, Slot }
@@ -119,7 +119,7 @@ fn load_shares(
   }
 
   bands = contracts.bands_of(edit tx, party.bands(), contract.id)
-  supplies = load_supplies(edit tx, party, placed, contract.id)
+  supplies = load_supplies(edit tx, placed, contract.id)
   supplies.map(supply => {
     (supply.beekeeper_id, share_of(contract, pay.earnings(bands, supply.slots), today))
   })
@@ -171,28 +171,14 @@ fn status_of(earned: Earnings) -> Status {
 data Supply { beekeeper_id: Int, slots: List<Slot> }
 
 data Filled is Row { beekeeper_id: Int, slot: Int }
-data Latest is Row { slot: Int, is_replacement: Bool, inspection: Inspection }
 
-fn load_supplies(
-  edit tx: Tx,
-  party: Party,
-  placements: sql.Rows<Placements>,
-  id: Id<Contracts>,
-) -> List<Supply> {
+fn load_supplies(edit tx: Tx, placements: sql.Rows<Placements>, id: Id<Contracts>) -> List<Supply> {
   placed = placements.where("contract_id = {id}")
   filled = tx.all<Filled>(
     "select beekeeper_id, slot from {placed} where replaces_id is null order by beekeeper_id, slot"
   )
 
-  found = tx.all<Latest>("""
-    select placement.slot, placement.replaces_id is not null as is_replacement, placement.hive_id,
-      latest.*
-    from {placed} cross join lateral (
-      select * from {party.inspections()}
-      where inspection.placement_id = placement.id order by inspection.id desc limit 1
-    ) latest
-    """)
-
+  found = tx.all<Latest>("select * from {access.latest_inspections(placed)} latest")
   var slots = Map.of(filled, row => (row.slot, Slot {}))
   for latest in found {
     edit slot = slots.get(latest.slot) else panic("every slot has an original")

@@ -42,31 +42,8 @@ pub data Placement is Row {
 
 Placement is json.Json { writes_null = true }
 
-// The `limit` has Postgres look up each hive by itself. With a plain join, it reads all of a
-// grower's hives for every page.
-fn seen_by(party: Party) -> sql.Rows<Placement> {
-  """
-    select placement.id, placement.contract_id, placement.slot, placement.beekeeper_id,
-      placement.hive_id, hive.tag as hive_tag, placement.apiary_id, placement.placed_at,
-      placement.cancelled_at, placement.replaces_id, placement.booking_id,
-      exists (
-        select 1 from {access.quarantined()} closed where closed.apiary_id = placement.apiary_id
-      ) as apiary_is_quarantined,
-      (
-        select inspection.frames from {party.inspections()}
-        where inspection.placement_id = placement.id order by inspection.id desc limit 1
-      ) as latest_frames,
-      (
-        select later.id from {party.placements()} later where later.replaces_id = placement.id
-      ) as replaced_by_id
-    from {party.placements()} cross join lateral (
-      select * from {party.hives()} where hive.id = placement.hive_id limit 1
-    ) hive
-    """
-}
-
 pub fn find(edit tx: Tx, party: Party, id: Id<Placements>) -> Placement {
-  error.found(tx.find<Placement>(seen_by(party), id))
+  error.found(tx.find<Placement>(party.shown_placements(), id))
 }
 
 // The placement is on that contract, and was read once the contract's lock was held.
@@ -92,7 +69,11 @@ fn list_placements(
   paging: Paging,
 ) -> Page<Placement> {
   contract = error.found(tx.find<Contract>(party.contracts(), id))
-  tx.page<Placement>(seen_by(party).where("contract_id = {contract.id}"), "id", paging.page())
+  tx.page<Placement>(
+    party.shown_placements().where("contract_id = {contract.id}"),
+    "id",
+    paging.page(),
+  )
 }
 
 data NewPlacement is json.Json { hive_id: Id<Hives> }
@@ -245,7 +226,7 @@ fn record(
     returning id
     """))
 
-  row.required(tx.find<Placement>(seen_by(keeper.party()), id))
+  row.required(tx.find<Placement>(keeper.party().shown_placements(), id))
 }
 
 // Every cancellation is saved here.
