@@ -136,6 +136,10 @@ pub fn sample(inspector: TestClient, placement: Int, frames: Int) -> Reply {
   inspector.post("/placements/{placement}/inspections", body)
 }
 
+pub fn void(inspector: TestClient, inspection: Int) -> Reply {
+  inspector.post("/inspections/{inspection}/void", "")
+}
+
 pub fn book(
   grower: TestClient,
   contract: Int,
