@@ -145,3 +145,43 @@ test "an inspection can be voided until the contract's last moment, and not afte
     expect orchard.owed() == "3 7.00 450.00"
   })
 }
+
+test "a replaced hive's inspection can be voided, and its replacement stands" {
+  with_server(() => {
+    orchard = new_orchard(2)
+    (ann, weak) = (orchard.ann, orchard.placed[1])
+    (_, mistake) = (orchard.inspect(0, 9), orchard.inspect(1, 1))
+    replacement = created(ann.replace(weak, ann.hives[0]))
+    expect orchard.owed() == "2 5.00 300.00"
+
+    orchard.expect_voided(mistake)
+    expect orchard.owed() == "2 9.00 391.00"
+    expect orchard.shown(1, "replaced_by_id") == "{replacement}"
+    for time in ["2027-02-01T13:00:00", "2027-02-08T12:00:00"] {
+      set_clock(time)
+      expect refusal(sample(orchard.ida, weak, 10)) == "already_replaced"
+      expect refusal(ann.replace(weak, ann.hives[1])) == "already_replaced"
+      expect refusal(ann.cancel(weak)) == "already_replaced"
+    }
+
+    later = created(sample(orchard.ida, replacement, 5))
+    expect orchard.owed() == "2 7.00 300.00"
+    orchard.expect_voided(later)
+    expect orchard.owed() == "2 9.00 391.00"
+  })
+}
+
+test "a replaced hive's earlier inspection counts whenever no later one of the pair stands" {
+  with_server(() => {
+    orchard = new_orchard(1)
+    (ann, weak) = (orchard.ann, orchard.placed[0])
+    (_, mistake) = (orchard.inspect(0, 10), orchard.inspect(0, 1))
+    later = created(sample(orchard.ida, created(ann.replace(weak, ann.hives[0])), 5))
+    orchard.expect_voided(mistake)
+    expect orchard.owed() == "1 5.00 150.00"
+
+    orchard.expect_voided(later)
+    expect orchard.owed() == "1 10.00 195.50"
+    expect refusal(ann.cancel(weak)) == "already_inspected"
+  })
+}
