@@ -56,7 +56,7 @@ const open_deal_count = 4
 
 fn keeper_of(yard: Int) -> Int { yard / 2 }
 
-data Seen { id: Int, frames: Int }
+data Seen { id: Int, frames: Int, is_void: Bool = false }
 
 data Placed {
   id: Int,
@@ -70,6 +70,8 @@ data Placed {
   seen: List<Seen> = [],
   is_cancelled: Bool = false,
 }
+
+fn Placed.standing(self) -> List<Seen> { @seen.filter(seen => not seen.is_void) }
 
 data Booked {
   id: Int,
@@ -164,8 +166,8 @@ fn Model.share(self, deal: Int, keeper: Int) -> Share {
 
   var counted = List<Seen>()
   for original in originals {
-    var history = copy original.seen
-    if @replacement_of(original) is some(replacement) { history += replacement.seen }
+    var history = original.standing()
+    if @replacement_of(original) is some(replacement) { history += replacement.standing() }
     if history.last() is some(latest) { counted.push(latest) }
   }
 
@@ -312,16 +314,28 @@ fn Season.inspect(edit self, at: Int, frames: Int) {
   @model.placed[at].seen.push(Seen { id, frames })
 }
 
+// `back` counts from the placement's last inspection, and goes round.
+fn Season.void(edit self, at: Int, back: Int) {
+  placed = @model.placed[at]
+  if placed.seen.is_empty() { return }
+  chosen = placed.seen.size - 1 - back % placed.seen.size
+  seen = placed.seen[chosen]
+  rules = first_of([("ended", @model.has_ended(placed.deal)), ("already_voided", seen.is_void)])
+  _ = outcome(scenes.void(@inspector, seen.id), rules, success: 200) else return
+  @model.placed[at].seen[chosen].is_void = true
+}
+
 // `pick` chooses among the hives of both of the beekeeper's yards.
 fn Season.replace(edit self, at: Int, pick: Int) {
   weak = @model.placed[at]
   hive = @yards[keeper_of(weak.yard) * 2 + pick / 4].hives[pick % 4]
   yard = @model.homes[hive]
-  is_strong = weak.seen.last() is some(latest) and latest.frames >= deals[weak.deal].min_frames
+  standing = weak.standing()
+  is_strong = standing.last() is some(latest) and latest.frames >= deals[weak.deal].min_frames
   others = @model.supply_rules(weak.deal, hive) + [
     ("is_replacement", weak.replaces is not none),
     ("already_replaced", @model.replacement_of(weak) is not none),
-    ("not_inspected", weak.seen.is_empty()),
+    ("not_inspected", standing.is_empty()),
     ("not_below_minimum", is_strong),
   ]
 
@@ -339,7 +353,8 @@ fn Season.cancel(edit self, at: Int) {
     ("ended", @model.has_ended(placed.deal)),
     ("already_cancelled", placed.is_cancelled),
     ("is_replacement", placed.replaces is not none),
-    ("already_inspected", not placed.seen.is_empty()),
+    ("already_inspected", not placed.standing().is_empty()),
+    ("already_replaced", @model.replacement_of(placed) is not none),
     ("too_late", placed.day < @model.today),
   ])
 
@@ -434,7 +449,7 @@ fn Season.expect_placements(self, deal: Int) {
     expect listed.int_at("{path}.slot") == placed.slot
     expect (listed.json_at("{path}.cancelled_at") != "null") == placed.is_cancelled
     expect listed.json_at("{path}.apiary_is_quarantined") == "{is_quarantined}"
-    expect listed.json_at("{path}.latest_frames") == or_null(placed.seen.last()?.frames)
+    expect listed.json_at("{path}.latest_frames") == or_null(placed.standing().last()?.frames)
     expect listed.json_at("{path}.booking_id") == or_null(placed.booking)
     expect listed.json_at("{path}.replaces_id") == or_null(placed.replaces)
     expect listed.json_at("{path}.replaced_by_id") == or_null(@model.replacement_of(placed)?.id)
@@ -572,5 +587,58 @@ test "the server agrees with the model through a season with moves" {
     // A season in which no hive moves before it's placed, or none after, would test too little.
     expect season.model.placed.any(placed => not season.yards[placed.yard].hives.has(placed.hive))
     expect season.model.placed.any(placed => season.model.homes[placed.hive] != placed.yard)
+  })
+}
+
+fn Season.expect_inspections(self, placed: Placed) {
+  listed = @growers[deals[placed.deal].grower].get("/placements/{placed.id}/inspections")
+  expect scenes.ids(listed) == placed.seen.map(seen => seen.id)
+  for at, seen in placed.seen {
+    expect listed.int_at("items.{at}.frames") == seen.frames
+    for field in ["voided_at", "voided_by"] {
+      expect (listed.json_at("items.{at}.{field}") != "null") == seen.is_void
+    }
+  }
+}
+
+test "the server agrees with the model through a season with voids" {
+  set_time_limit(5m)
+  seed = each(u64(1), 2, 3, 4)
+  with_server(() => {
+    var season = new_season(), rng = random.new(seed)
+    for _ in 0..5 {
+      for _ in 0..50 {
+        size = season.model.placed.size
+        recent = if size == 0 { 0 } else { size - 1 - rng.below(min(size, 4)) }
+        match if size == 0 { 0 } else { rng.below(20) } {
+          0..=3 => season.place(rng.below(open_deal_count), rng.below(4), rng.below(4))
+          4..=7 => season.inspect(recent, rng.below(10))
+          8..=10 => {
+            season.inspect(recent, rng.below(4))
+            season.replace(recent, rng.below(8))
+          }
+          11..=12 => season.replace(recent, rng.below(8))
+          13..=14 => season.void(rng.below(size), rng.below(4))
+          15..=16 => season.void(recent, rng.below(2))
+          else => {
+            for back in 0..rng.below(4) { season.void(recent, back) }
+            season.cancel(recent)
+          }
+        }
+
+        season.expect_report(rng.below(2))
+      }
+
+      for deal in 0..deals.size { season.expect_placements(deal) }
+      scenes.pass_days(1)
+      season.model.today += 1
+    }
+
+    for placed in season.model.placed { season.expect_inspections(placed) }
+
+    // A season would test too little unless a cancelled hive and a replaced one lost every reading.
+    cleared = season.model.placed.filter(it => not it.seen.is_empty() and it.standing().is_empty())
+    expect cleared.any(placed => placed.is_cancelled)
+    expect cleared.any(placed => season.model.replacement_of(placed) is not none)
   })
 }

@@ -242,6 +242,9 @@ fn record_cancellation(
   // Whatever that rule comes to allow, a grower keeps each inspected hive and each final amount.
   proved require mistake.latest_frames is none and time.date(now) <= contract.ends_on
 
+  // A replacement is only paid along with its original.
+  proved require mistake.replaced_by_id is none and mistake.replaces_id is none
+
   tx.must_change("update {keeper.placements()} set cancelled_at = {now} where id = {mistake.id}")
   access.mark_slot_emptied(edit tx, contract.id, mistake.slot)
   if mistake.booking_id is some(drawn) { bookings.add_delivered(edit tx, keeper, drawn, -1) }
