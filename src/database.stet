@@ -434,5 +434,68 @@ pub Migrations is db.Schema {
         """,
     ),
     db_rules.drop("hive_is_final"),
+
+    // A void inspection is kept, but counts nowhere. An older build would have it count.
+    db.step(
+      "add_inspection_voided_at",
+      """
+        alter table inspection
+          add column voided_at timestamptz,
+          add column voided_by bigint references account,
+          add constraint void_is_signed check ((voided_at is null) = (voided_by is null))
+        """,
+    ).block_rollback(),
+    db_rules.on_insert("new_inspection_stands", "inspection", "new.voided_at is null"),
+    db_rules.on_update(
+      "inspection_is_only_voided",
+      "inspection",
+      """
+        old.voided_at is null and new.voided_at is not null
+          and new.id = old.id and new.placement_id = old.placement_id
+          and new.inspector_id = old.inspector_id and new.frames = old.frames
+          and new.inspected_at = old.inspected_at
+        """,
+    ),
+    db_rules.on_update(
+      "voided_before_contract_ends",
+      "inspection",
+      """
+        new.voided_at is null
+          or (new.voided_at at time zone 'UTC')::date <= (
+            select contract.ends_on
+            from placement join contract on contract.id = placement.contract_id
+            where placement.id = new.placement_id)
+        """,
+    ),
+    db_rules.on_insert(
+      "replaced_hive_was_last_found_weak",
+      "placement",
+      """
+        new.replaces_id is null
+          or (select frames from inspection
+              where placement_id = new.replaces_id and voided_at is null order by id desc limit 1)
+            < (select min_frames from contract where id = new.contract_id)
+        """,
+    ),
+    db_rules.drop("only_weak_hive_is_replaced"),
+    db_rules.on_update(
+      "replaced_hive_is_not_cancelled",
+      "placement",
+      """
+        new.cancelled_at is null
+          or not exists (select 1 from placement later where later.replaces_id = new.id)
+        """,
+    ),
+    db_rules.always(
+      "no_inspection_stands_if_cancelled",
+      "placement",
+      """
+        cancelled_at is null
+          or not exists (
+            select 1 from inspection where placement_id = placement.id and voided_at is null)
+        """,
+    ),
+    db_rules.drop("cancelled_hive_has_no_inspection"),
+    db_rules.drop("inspection_is_final"),
   ]
 }

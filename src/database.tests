@@ -46,9 +46,9 @@ test "the database refuses a placement that breaks a rule" {
     expect_refused("one_replacement_in_slot", placement(contract, 1, spare))
     expect_refused("placement_fits_contract", placement(contract, 3, spare))
     expect_refused("hive_is_in_one_field_at_a_time", placement(other, 1, ann.hives[0]))
-    expect_refused("only_weak_hive_is_replaced", placement(contract, 1, spare, first))
+    expect_refused("replaced_hive_was_last_found_weak", placement(contract, 1, spare, first))
     _ = created(sample(ida, first, 4))
-    expect_refused("only_weak_hive_is_replaced", placement(contract, 1, spare, first))
+    expect_refused("replaced_hive_was_last_found_weak", placement(contract, 1, spare, first))
 
     _ = created(sample(ida, first, 3))
     expect_refused("replacement_keeps_slot", placement(contract, 2, spare, first))
@@ -139,7 +139,7 @@ test "the database takes one of a replacement and a better inspection, even with
 
     expect refusals[0] == ""
     expect refusals[1].contains("replaced_hive_is_not_inspected")
-      or refusals[1].contains("only_weak_hive_is_replaced")
+      or refusals[1].contains("replaced_hive_was_last_found_weak")
   })
 }
 
@@ -161,7 +161,7 @@ test "the database refuses to rewrite what an amount rests on" {
       "update placement set slot = 3 where slot = 2",
     )
     expect_refused("placement_is_kept", "delete from placement where slot = 2")
-    expect_refused("inspection_is_final", "update inspection set frames = 1")
+    expect_refused("inspection_is_only_voided", "update inspection set frames = 1")
     expect_refused("inspection_is_kept", "delete from inspection")
   })
 }
@@ -273,15 +273,18 @@ test "the database refuses a cancellation that breaks a rule" {
     contract = new_contract(gus)
     weak = created(ann.place(contract, ann.hives[0]))
     _ = created(sample(ida, weak, 1))
-    expect_refused("cancelled_hive_has_no_inspection", cancellation(weak))
+    expect_refused("no_inspection_stands_if_cancelled", cancellation(weak))
     replacement = created(ann.replace(weak, ann.hives[1]))
     expect_refused("replacement_is_not_cancelled", cancellation(replacement))
 
     mistake = created(ann.place(contract, ann.hives[2]))
     expect_refused("cancelled_within_a_day", cancellation(mistake, 24h))
     send(cancellation(mistake, 24h - 1us))
-    expect_refused("cancelled_hive_has_no_inspection", inspection(mistake))
-    expect_refused("only_weak_hive_is_replaced", placement(contract, 2, ann.hives[3], mistake))
+    expect_refused("no_inspection_stands_if_cancelled", inspection(mistake))
+    expect_refused(
+      "replaced_hive_was_last_found_weak",
+      placement(contract, 2, ann.hives[3], mistake),
+    )
 
     scenes.set_clock("2027-03-03T23:00:00")
     last = created(ann.place(contract, ann.hives[3]))
@@ -301,7 +304,76 @@ test "the database takes one of a cancellation and an inspection, even without t
       ""
     })).sorted()
 
-    expect refusals[0] == "" and refusals[1].contains("cancelled_hive_has_no_inspection")
+    expect refusals[0] == "" and refusals[1].contains("no_inspection_stands_if_cancelled")
+  })
+}
+
+fn voiding(id: Int, at: Str = "2027-03-01T12:00:00Z") -> sql.Statement {
+  """
+    update inspection set voided_at = {at}::text::timestamptz, voided_by = inspector_id
+    where id = {id}
+    """
+}
+
+test "the database lets an inspection be voided once, until its contract ends" {
+  with_server(() => {
+    (ann, gus, ida) = (new_yard("ann"), join("gus", :grower), join("ida", :inspector))
+    longer = created(gus.post("/contracts", scenes.terms(3, "2027-01-01", "2027-12-31")))
+    other = created(ann.place(longer, ann.hives[1]))
+    seen = created(sample(ida, created(ann.place(new_contract(gus), ann.hives[0])), 9))
+
+    rule = "inspection_is_only_voided"
+    void: sql.Fragment<Change> = "voided_at = now(), voided_by = inspector_id"
+    changes: List<sql.Fragment<Change>> = [
+      "id = id + 1",
+      "placement_id = {other}",
+      "inspector_id = 1",
+      "frames = 1",
+      "inspected_at = inspected_at + interval '1 hour'",
+    ]
+
+    for change in changes {
+      expect_refused(rule, "update inspection set {change}, {void}")
+    }
+
+    expect_refused("void_is_signed", "update inspection set voided_at = now()")
+    expect_refused("voided_before_contract_ends", voiding(seen, "2027-03-04T00:00:00Z"))
+
+    send(voiding(seen, "2027-03-03T23:59:59.999999Z"))
+    expect_refused(rule, voiding(seen))
+    expect_refused(rule, "update inspection set voided_at = null, voided_by = null")
+    expect_refused("inspection_is_kept", "delete from inspection")
+    expect_refused(
+      "new_inspection_stands",
+      """
+        insert into inspection
+          (placement_id, inspector_id, frames, inspected_at, voided_at, voided_by)
+        select placement_id, inspector_id, frames, inspected_at, voided_at, voided_by from inspection
+        """,
+    )
+  })
+}
+
+test "the database leaves void inspections out of a replacement or a cancellation" {
+  with_server(() => {
+    (ann, gus, ida) = (new_yard("ann"), join("gus", :grower), join("ida", :inspector))
+    contract = new_contract(gus)
+    mistake = created(ann.place(contract, ann.hives[0]))
+    (strong, low) = (created(sample(ida, mistake, 9)), created(sample(ida, mistake, 1)))
+    send(voiding(low))
+    replacement = placement(contract, 1, ann.hives[1], mistake)
+    expect_refused("replaced_hive_was_last_found_weak", replacement)
+    expect_refused("no_inspection_stands_if_cancelled", cancellation(mistake))
+    send(voiding(strong))
+    expect_refused("replaced_hive_was_last_found_weak", replacement)
+    send(cancellation(mistake))
+
+    weak = created(ann.place(contract, ann.hives[1]))
+    reason = created(sample(ida, weak, 1))
+    send(voiding(created(sample(ida, weak, 9))))
+    send(placement(contract, 1, ann.hives[2], weak))
+    send(voiding(reason))
+    expect_refused("replaced_hive_is_not_cancelled", cancellation(weak))
   })
 }
 
