@@ -377,7 +377,7 @@ pub fn Party.shown_placements(self) -> sql.Rows<Placement> {
         select 1 from {quarantined()} closed where closed.apiary_id = placement.apiary_id
       ) as apiary_is_quarantined,
       (
-        select inspection.frames from {Inspections.rows()}
+        select inspection.frames from {standing_inspections()}
         where inspection.placement_id = placement.id order by inspection.id desc limit 1
       ) as latest_frames,
       (
@@ -465,7 +465,16 @@ pub fn opening(edit tx: Tx, keeper: Beekeeper, id: Id<Contracts>, today: Date) -
 // ## Inspections
 
 pub type Inspections {}
-Inspections is tables.Shared { name = "inspection" }
+
+Inspections is tables.Shared {
+  name = "inspection"
+  fixed = ["placement_id", "inspector_id", "frames", "inspected_at"]
+}
+
+// A void inspection counts nowhere, so a hive's latest is the latest of these.
+fn standing_inspections() -> sql.Rows<Inspections> {
+  Inspections.rows().read_only().where("voided_at is null")
+}
 
 // Whoever has found a placement may see its inspections.
 pub fn inspections_of(placed: Placement) -> sql.Rows<Inspection> {
@@ -482,7 +491,7 @@ pub fn latest_inspections(placed: sql.Rows<Placements>) -> sql.Rows<Latest> {
     select placement.slot, placement.replaces_id is not null as is_replacement, placement.hive_id,
       latest.*
     from {placed} cross join lateral (
-      select * from {Inspections.rows()}
+      select * from {standing_inspections()}
       where inspection.placement_id = placement.id order by inspection.id desc limit 1
     ) latest
     """
@@ -490,4 +499,16 @@ pub fn latest_inspections(placed: sql.Rows<Placements>) -> sql.Rows<Latest> {
 
 pub fn Inspector.inspections(self) -> sql.Writable<Inspections, sql.Everyone> {
   Inspections.rows().restrict_to("inspector_id = {@id}")
+}
+
+// An inspector may void any inspection, whoever made it.
+pub fn Inspector.voidable_inspections(self) -> sql.Writable<Inspections, sql.Everyone> {
+  Inspections.rows()
+}
+
+// This fails with 404 if there's no such inspection.
+pub fn Inspector.inspected_placement(self, edit tx: Tx, id: Int) -> Id<Placements> {
+  error.found(
+    tx.one<Id<Placements>>("select placement_id from {Inspections.rows()} where id = {id}")
+  )
 }

@@ -54,7 +54,14 @@ claim before inspections.record(_, _, contract, placement, _, now) inside db.cha
     and after access.lock_contract returned _ { Clock.now returned now }
 }
 
+// So is a void, on the inspection and the time.
+claim before inspections.record_void(_, _, contract, placement, inspection, now) inside db.change {
+  inspections.was_read_under_lock(inspection, placement, contract)
+    and after access.lock_contract returned _ { Clock.now returned now }
+}
+
 claim never uses access.Inspector.inspections except [inspections.record]
+claim never uses access.Inspector.voidable_inspections except [inspections.record_void]
 
 // A quarantine is dated and saved under the lock that its apiary's placements take.
 claim before quarantines.record(_, _, apiary, _, now) inside db.change {

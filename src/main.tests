@@ -118,6 +118,7 @@ fn set_up(name: Str) -> Customer {
   contract = new_contract(grower)
   _ = scenes.accept(yard.keeper, created(scenes.book(grower, contract, yard.keeper_id, 2)))
   weak = created(yard.place(contract, yard.hives[0]))
+  _ = scenes.void(inspector, created(sample(inspector, weak, 9)))
   _ = created(sample(inspector, weak, 1))
   _ = created(yard.replace(weak, yard.hives[1]))
   _ = yard.cancel(created(yard.place(contract, yard.hives[2])))
@@ -144,6 +145,7 @@ fn set_up(name: Str) -> Customer {
       "POST /apiaries/:id/quarantines",
       "POST /quarantines/:id/lift",
       "POST /placements/:id/inspections",
+      "POST /inspections/:id/void",
     ],
   }
 }

@@ -620,8 +620,10 @@ test "the server agrees with the model through a season with voids" {
           11..=12 => season.replace(recent, rng.below(8))
           13..=14 => season.void(rng.below(size), rng.below(4))
           15..=16 => season.void(recent, rng.below(2))
+          17 => season.cancel(recent)
           else => {
-            for back in 0..rng.below(4) { season.void(recent, back) }
+            season.inspect(recent, rng.below(10))
+            for back in 0..season.model.placed[recent].seen.size { season.void(recent, back) }
             season.cancel(recent)
           }
         }

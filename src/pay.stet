@@ -11,18 +11,25 @@ pub type Rate = Money where 0 <= it <= 1_000_000
 // An average of `min_frames` or more earns `rate` for each hive, unless it reaches a higher band.
 pub data Band is Json, Row { min_frames: Frames, rate: Rate }
 
-pub data Inspection is Json, Row {
+pub data Inspection is Row {
   id: Int,
   placement_id: Int,
   hive_id: Int,
   inspector_id: Int,
   frames: Frames,
   inspected_at: Moment,
+  voided_at: Moment?,
+  voided_by: Int?,
 }
+
+pub Inspection is Json { writes_null = true }
+
+// Only an inspection that isn't void can be given to a slot, and so count toward an amount.
+pub type Standing = Inspection where it.voided_at is none
 
 // One of the hives that a contract asks for. It has the latest inspection of the hive that first
 // filled it, and of that hive's replacement.
-pub data Slot { original: Inspection? = none, replacement: Inspection? = none }
+pub data Slot { original: Standing? = none, replacement: Standing? = none }
 
 // The weak original counts until its replacement is inspected. Otherwise a beekeeper could raise
 // the average by swapping it for an empty box.

@@ -13,6 +13,8 @@ fn found(frames: Frames) -> Inspection {
     inspector_id: 1,
     frames,
     inspected_at: Moment.epoch(),
+    voided_at: none,
+    voided_by: none,
   }
 }
 

@@ -1,11 +1,13 @@
-// When a hive may be placed, inspected or replaced, a placement cancelled, and a booking offered,
-// accepted or released. These decide from facts that a route has read under its locks.
+// When a hive may be placed, inspected or replaced, an inspection voided, a placement cancelled,
+// and a booking offered, accepted or released. These decide from facts that a route has read under
+// its locks.
 import error
 import sql { Row }
 import time { Date }
 import ./access { Opening, Tally }
 import ./bookings { Booking }
 import ./contracts { Contract }
+import ./pay { Inspection }
 import ./placements { Placement }
 
 // A case's name is the code that the client gets with its 409.
@@ -23,6 +25,7 @@ pub table Refusal    | message: error.Sentence {
   not_below_minimum  | "That hive met the contract's minimum at its latest inspection."
   already_cancelled  | "That placement has been cancelled."
   already_inspected  | "That hive has been inspected."
+  already_voided     | "That inspection has been voided."
   too_late           | "A placement can only be cancelled in its first 24 hours."
   overbooked         | "That contract has too few spare slots."
   booking_closed     | "That booking has been released, or its last day has passed."
@@ -104,6 +107,14 @@ pub fn inspection_refusal(contract: Contract, placed: Placement, today: Date) ->
   none
 }
 
+pub fn void_refusal(contract: Contract, inspection: Inspection, today: Date) -> Refusal? {
+  claim (result is none) == (today <= contract.ends_on and inspection.voided_at is none)
+
+  if today > contract.ends_on { return :ended }
+  if inspection.voided_at is not none { return :already_voided }
+  none
+}
+
 pub spec fn is_replaceable(contract: Contract, placed: Placement) -> Bool {
   placed.cancelled_at is none
     and placed.replaces_id is none
@@ -138,6 +149,7 @@ pub spec fn is_cancellable(contract: Contract, placed: Placement, now: Moment) -
     and placed.cancelled_at is none
     and placed.replaces_id is none
     and placed.latest_frames is none
+    and placed.replaced_by_id is none
     and now - placed.placed_at < 24h
 }
 
@@ -148,6 +160,7 @@ pub fn cancellation_refusal(contract: Contract, placed: Placement, now: Moment) 
   if placed.cancelled_at is not none { return :already_cancelled }
   if placed.replaces_id is not none { return :is_replacement }
   if placed.latest_frames is not none { return :already_inspected }
+  if placed.replaced_by_id is not none { return :already_replaced }
   if now - placed.placed_at >= 24h { return :too_late }
   none
 }
