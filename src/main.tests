@@ -81,6 +81,20 @@ test "a cancellation whose reply is lost can be sent again under its key" {
   })
 }
 
+test "a void whose reply is lost can be sent again under its key" {
+  set_time_limit(2m)
+  with_server(() => {
+    (ann, ida) = (new_yard("ann"), join("ida", :inspector))
+    placed = created(ann.place(new_contract(join("gus", :grower)), ann.hives[0]))
+    mistake = created(sample(ida, placed, 2))
+
+    retrying = ida.with_header("idempotency-key", "k")
+    _ = simulate(only: [:lost_reply], () => scenes.void(retrying, mistake))
+    expect scenes.void(retrying, mistake).status() == 200
+    expect refusal(scenes.void(ida, mistake)) == "already_voided"
+  })
+}
+
 test "an offer, an acceptance or a release whose reply is lost can be sent again, and is made once" {
   set_time_limit(2m)
   with_server(() => {

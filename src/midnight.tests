@@ -53,7 +53,7 @@ test "an inspection that's saved after midnight is in the first report that says
   })
 }
 
-type Write = placement | inspection | cancellation
+type Write = placement | inspection | cancellation | void
 
 test "no report that says a contract has ended ever changes" {
   set_time_limit(2m)
@@ -69,7 +69,7 @@ test "no report that says a contract has ended ever changes" {
       contract = created(gus.post("/contracts", terms(4, day, day)))
       _ = created(ann.place(contract, ann.hives[0]))
       placed = created(bo.place(contract, bo.hives[0]))
-      _ = created(sample(ida, placed, 9))
+      strong = created(sample(ida, placed, 9))
       mistake = created(bo.place(contract, bo.hives[2]))
 
       // The reports are asked for on both sides of midnight, since one takes a while to read.
@@ -83,6 +83,7 @@ test "no report that says a contract has ended ever changes" {
             :placement => bo.place(contract, bo.hives[1])
             :inspection => sample(ida, placed, 1)
             :cancellation => bo.cancel(mistake)
+            :void => scenes.void(ida, strong)
           }
         },
         () => tasks.map([140ms, 160ms, 180ms, 200ms, 220ms], pause => {
@@ -101,7 +102,8 @@ test "no report that says a contract has ended ever changes" {
     }
 
     // Otherwise the leads have missed the moment that matters.
-    expect Set.of(statuses) == Set.of([if write == :cancellation { 200 } else { 201 }, 409])
+    success = if write is :cancellation | :void { 200 } else { 201 }
+    expect Set.of(statuses) == Set.of([success, 409])
   })
 }
 

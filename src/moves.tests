@@ -254,13 +254,9 @@ const old_rows: List<Sql> = [
     """,
 ]
 
-fn signed_in(name: Str, account: Int) -> TestClient {
-  scenes.with_token(name, scenes.admin().post("/accounts/{account}/token", "").text_at("token"))
-}
-
 test "a placement that was saved before moves keeps its apiary, and can still be cancelled" {
   test_db.run(main.main, database.Migrations.steps[..old_step_count], inserts: old_rows, () => {
-    (ann, gus) = (signed_in("ann", 1), signed_in("gus", 2))
+    (ann, gus) = (scenes.signed_in("ann", 1), scenes.signed_in("gus", 2))
     for (hive, apiary) in [(1, 2), (2, 2), (3, 1)] {
       expect move_hive(ann, hive, apiary).status() == 200
     }

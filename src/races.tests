@@ -25,7 +25,7 @@ fn race(lead: Duration, send: concurrent fn(Int) -> Reply) -> List<Reply> {
 }
 
 // A new yard, whose first hive is on a new contract and has been found weak.
-data Round { yard: Yard, contract: Int, weak: Int }
+data Round { yard: Yard, contract: Int, weak: Int, inspection: Int }
 
 // Plays a round for each lead, so that each request arrives at every stage of the other. `play` is
 // given the inspector and the grower, and returns whether request 0 came first. That has to happen
@@ -37,8 +37,8 @@ fn at_every_lead(play: fn(Round, Duration, TestClient, TestClient) -> Bool) {
     for ms in -60..=60 by 5 {
       (yard, contract) = (add_yard(ann, "yard {ms}"), new_contract(gus))
       weak = created(yard.place(contract, yard.hives[0]))
-      _ = created(sample(ida, weak, 1))
-      wins.push(play(Round { yard, contract, weak }, 1ms * ms, ida, gus))
+      inspection = created(sample(ida, weak, 1))
+      wins.push(play(Round { yard, contract, weak, inspection }, 1ms * ms, ida, gus))
     }
 
     expect wins.has(true) and wins.has(false)
@@ -176,6 +176,62 @@ test "a slot that's cancelled twice at once is freed once, and taken by one of t
     expect outcomes[..2].sorted() == ["200 1", "already_cancelled"]
     expect outcomes[2..].sorted() == ["201 1", "contract_full", "contract_full", "contract_full"]
     expect gus.get("/contracts/{contract}").int_at("hives_placed") == 2
+  })
+}
+
+test "of two inspectors who void an inspection at once, one is taken and named" {
+  at_every_lead((round, lead, ida, gus) => {
+    inspectors = [copy ida, join("ivo {round.contract}", :inspector)]
+    replies = race(lead, i => scenes.void(inspectors[i], round.inspection))
+    winner = if replies[0].status() == 200 { 0 } else { 1 }
+    expect replies[winner].status() == 200 and refusal(replies[1 - winner]) == "already_voided"
+
+    listed = gus.get("/placements/{round.weak}/inspections")
+    expect listed.json_at("items.0") == replies[winner].body
+    expect listed.int_at("items.0.voided_by")
+      == sample(inspectors[winner], round.weak, 5).int_at("inspector_id")
+    winner == 0
+  })
+}
+
+test "a replacement that races the void of its only inspection either stands or is refused" {
+  at_every_lead((round, lead, ida, gus) => {
+    yard = round.yard
+    replies = race(lead, i => {
+      if i == 0 { return yard.replace(round.weak, yard.hives[1]) }
+      scenes.void(ida, round.inspection)
+    })
+
+    voided_at = moment_at(replies[1], "voided_at")
+    is_replaced = replies[0].status() == 201
+    if is_replaced {
+      expect moment_at(replies[0], "placed_at") <= voided_at
+    } else {
+      expect refusal(replies[0]) == "not_inspected"
+    }
+
+    expect placements_on(gus, round.contract) == if is_replaced { 2 } else { 1 }
+    expect outcome_of(yard.cancel(round.weak))
+      == if is_replaced { "already_replaced" } else { "200" }
+    is_replaced
+  })
+}
+
+test "a hive is cancelled only once the void of its inspection has been saved" {
+  at_every_lead((round, lead, ida, _) => {
+    replies = race(lead, i => {
+      if i == 0 { scenes.void(ida, round.inspection) } else { round.yard.cancel(round.weak) }
+    })
+
+    voided_at = moment_at(replies[0], "voided_at")
+    is_cancelled = replies[1].status() == 200
+    if is_cancelled {
+      expect voided_at <= moment_at(replies[1], "cancelled_at")
+    } else {
+      expect refusal(replies[1]) == "already_inspected"
+    }
+
+    is_cancelled
   })
 }
 

@@ -25,10 +25,13 @@ pub fn with_token(name: Str, token: Str) -> TestClient {
 
 pub fn admin() -> TestClient { with_token("admin", admin_token) }
 
+pub fn signed_in(name: Str, account: Int) -> TestClient {
+  with_token(name, admin().post("/accounts/{account}/token", "").text_at("token"))
+}
+
 pub fn join(name: Str, role: Role) -> TestClient {
   body = json.object().put("name", name).put("role", role).finish()
-  id = admin().post("/accounts", body).int_at("id")
-  with_token(name, admin().post("/accounts/{id}/token", "").text_at("token"))
+  signed_in(name, admin().post("/accounts", body).int_at("id"))
 }
 
 // Returns the id of what a request has added.

@@ -2,7 +2,7 @@
 """Runs a season on two copies of the built server that share a database, with requests that race.
 
 A tenth of the placements are cancelled and made again. Then every hive is found weak and replaced,
-and the replacements are moved to another apiary.
+and the replacements each have an inspection voided, and are moved to another apiary.
 A second contract is then filled under a booking, while a stranger tries for its slots.
 The argument is the contract's hive count. PROGRAM, PORT and an empty DATABASE_URL have to be set.
 """
@@ -68,6 +68,14 @@ def season():
     assert owed["amount"] == 1_000_000 * HIVES
     shown = owed["contracts"][0]["inspections"]
     assert sorted(shown, key=lambda row: row["id"]) == sorted(latest, key=lambda row: row["id"])
+
+    # Each replacement is then misjudged, and each void of that is sent to both copies.
+    misjudged = inspect(replacements, 0)
+    voided = accepted(at_once("voids", 2 * HIVES, lambda i: call(
+        inspector, "POST", f"/inspections/{misjudged[i // 2]['id']}/void", None, i,
+    )), "already_voided", success=200)
+    assert len(voided) == HIVES
+    assert get(grower, "/owed")["items"] == [owed]
 
     # Every tenth move is sent to both copies.
     creek = add(keeper, "/apiaries", {"name": "Creek"})["id"]
