@@ -223,6 +223,35 @@ test "a placement says whether the apiary that it shows is quarantined, wherever
   })
 }
 
+test "an inspector sees where a placed hive is now, and can quarantine it there" {
+  with_server(() => {
+    farms = new_farms()
+    (ann, gus, ida, (a1, a2, _)) = (farms.ann, farms.gus, farms.ida, farms.hives())
+    placed = ann.place(farms.first, a1)
+    for field in ["apiary_id", "current_apiary_id"] { expect placed.int_at(field) == farms.ridge }
+
+    path = "/contracts/{farms.first}/placements"
+    before = gus.get(path)
+    farms.expect_moved(a1, farms.creek)
+    for viewer in [ann.keeper, ida] {
+      expect origins(viewer, farms.first) == [farms.ridge]
+      expect viewer.get(path).int_at("items.0.current_apiary_id") == farms.creek
+    }
+
+    expect origins(gus, farms.first) == [farms.ridge]
+    expect before.json_at("items.0.current_apiary_id") == "null"
+    expect gus.get(path).body == before.body
+
+    _ = created(sample(ida, created(placed), 2))
+    _ = new_quarantine(ida, farms.creek)
+    replacement = ann.replace(created(placed), a2)
+    expect replacement.status() == 201 and replacement.int_at("current_apiary_id") == farms.ridge
+    expect ida.get(path).int_at("items.0.current_apiary_id") == farms.creek
+    expect ida.get(path).json_at("items.0.apiary_is_quarantined") == "false"
+    expect refusal(ann.place(farms.second, a1)) == "apiary_quarantined"
+  })
+}
+
 // The migrations of the last release in which no hive could move.
 const old_step_count = 45
 
