@@ -226,6 +226,8 @@ fn outcome(reply: Reply, rules: Rules, success: Int = 201) -> Int? {
   none
 }
 
+fn Season.apiary_of(self, hive: Int) -> Int { @yards[@model.homes[hive]].apiary }
+
 // `pick` chooses among the hives that were registered in `first_yard`.
 fn Season.place(edit self, deal: Int, first_yard: Int, pick: Int) {
   hive = @yards[first_yard].hives[pick]
@@ -358,7 +360,9 @@ fn Season.cancel(edit self, at: Int) {
     ("too_late", placed.day < @model.today),
   ])
 
-  _ = outcome(@yards[placed.yard].cancel(placed.id), rules, success: 200) else return
+  reply = @yards[placed.yard].cancel(placed.id)
+  _ = outcome(reply, rules, success: 200) else return
+  expect reply.int_at("current_apiary_id") == @apiary_of(placed.hive)
   @model.placed[at].is_cancelled = true
 }
 
@@ -553,6 +557,24 @@ fn Season.expect_hives(self, yard: Int) {
     == @model.homes.keys().filter(hive => @model.homes[hive] == yard).sorted()
 }
 
+// Whatever has become of a placement, all but its grower are told where its hive is now.
+fn Season.expect_whereabouts(self, deal: Int) {
+  path = "/contracts/{@contracts[deal]}/placements"
+  expected = @model.placed.filter(placed => placed.deal == deal)
+  (inspected, rented) = (@inspector.get(path), @growers[deals[deal].grower].get(path))
+  for at, placed in expected {
+    expect inspected.int_at("items.{at}.current_apiary_id") == @apiary_of(placed.hive)
+    expect rented.json_at("items.{at}.current_apiary_id") == "null"
+  }
+
+  for keeper in 0..2 {
+    own = @yards[keeper * 2].keeper.get(path)
+    for at, placed in expected.filter(placed => keeper_of(placed.yard) == keeper) {
+      expect own.int_at("items.{at}.current_apiary_id") == @apiary_of(placed.hive)
+    }
+  }
+}
+
 test "the server agrees with the model through a season with moves" {
   set_time_limit(5m)
   seed = each(u64(1), 2, 3, 4)
@@ -579,6 +601,7 @@ test "the server agrees with the model through a season with moves" {
       }
 
       for yard in 0..4 { season.expect_hives(yard) }
+      for deal in 0..deals.size { season.expect_whereabouts(deal) }
       for deal in 0..deals.size { season.expect_placements(deal) }
       scenes.pass_days(1)
       season.model.today += 1
