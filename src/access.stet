@@ -364,9 +364,9 @@ pub fn Beekeeper.placements(self) -> sql.Writable<Placements, sql.Everyone> {
   Placements.rows().restrict_to("beekeeper_id = {@id}")
 }
 
-// Whoever may see a placement may see its hive, its replacement and its inspections, so those are
-// looked up by their keys alone. Given a beekeeper to test too, Postgres may search all of a new
-// one's rows for each placement, believing that there are none. The `limit` has it look up each
+// Whoever may see a placement may see its hive's tag, its replacement and its inspections, so those
+// are looked up by their keys alone. Given a beekeeper to test too, Postgres may search all of a
+// new one's rows for each placement, believing that there are none. The `limit` has it look up each
 // hive by itself, where with a plain join it may read them all for every page.
 pub fn Party.shown_placements(self) -> sql.Rows<Placement> {
   """
@@ -376,6 +376,7 @@ pub fn Party.shown_placements(self) -> sql.Rows<Placement> {
       exists (
         select 1 from {quarantined()} closed where closed.apiary_id = placement.apiary_id
       ) as apiary_is_quarantined,
+      case when {@role != :grower} then hive.apiary_id end as current_apiary_id,
       (
         select inspection.frames from {standing_inspections()}
         where inspection.placement_id = placement.id order by inspection.id desc limit 1

@@ -30,7 +30,9 @@ test "a cancelled placement stays in the list, but frees its slot and its hive, 
 
     // Nothing else in the list has changed.
     listed = gus.get(path)
-    expect listed.json_at("items.1") == cancelled.body
+    expect ann.keeper.get(path).json_at("items.1") == cancelled.body
+    expect listed.json_at("items.1")
+      == cancelled.body.replace("\"current_apiary_id\":{ann.apiary}", `"current_apiary_id":null`)
     expect listed.body.replace(cancelled.json_at("cancelled_at"), "null") == before.body
     expect listed.json_at("items.0.cancelled_at") == "null"
     expect listed.json_at("items.2.cancelled_at") == "null"

@@ -32,6 +32,7 @@ pub data Placement is Row {
   hive_tag: Text,
   apiary_id: Id<Apiaries>,  // where the hive was when it was placed
   apiary_is_quarantined: Bool,
+  current_apiary_id: Id<Apiaries>?,  // where it is now, which a grower isn't told
   placed_at: Moment,
   cancelled_at: Moment?,
   latest_frames: Frames?,
