@@ -497,5 +497,12 @@ pub Migrations is db.Schema {
     ),
     db_rules.drop("cancelled_hive_has_no_inspection"),
     db_rules.drop("inspection_is_final"),
+
+    // A hive is tied up until its contract ends. Longer ones that are already saved are left alone.
+    db_rules.on_insert(
+      "contract_ends_within_a_year",
+      "contract",
+      "new.ends_on - new.starts_on <= 365",
+    ),
   ]
 }

@@ -96,6 +96,21 @@ test "the database takes a replacement after deliver_by, but no new slot" {
   })
 }
 
+fn contract_lasting(days: Int) -> sql.Statement {
+  """
+    insert into contract (grower_id, crop, starts_on, ends_on, deliver_by, hive_count, min_frames)
+    values (1, 'Pears', current_date, current_date + {days}::int, current_date, 1, 4)
+    """
+}
+
+test "the database refuses a contract that ends more than 365 days after it starts" {
+  with_server(() => {
+    _ = join("gus", :grower)
+    expect_refused("contract_ends_within_a_year", contract_lasting(366))
+    send(contract_lasting(365))
+  })
+}
+
 fn inspection(placed: Int, at: Str = "2027-03-01T12:00:00Z") -> sql.Statement {
   """
     insert into inspection (placement_id, inspector_id, frames, inspected_at)
