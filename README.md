@@ -23,9 +23,10 @@ join() {
   post "$ADMIN_TOKEN" "/accounts/$id/token" '' | cut -d '"' -f 4
 }
 ann=$(join Ann beekeeper) gus=$(join Gus grower) ida=$(join Ida inspector)
+today=$(date -u +%F) year=$(date -u +%Y)
 
-post "$gus" /contracts '{"crop": "Almonds", "starts_on": "2027-01-01", "ends_on": "2037-01-01",
-  "deliver_by": "2036-12-01", "hive_count": 40, "min_frames": 4,
+post "$gus" /contracts '{"crop": "Almonds", "starts_on": "'$today'", "ends_on": "'$year'-12-31",
+  "deliver_by": "'$year'-12-31", "hive_count": 40, "min_frames": 4,
   "bands": [{"min_frames": 4, "rate": 150}, {"min_frames": 8, "rate": 195.50}]}'
 post "$ann" /apiaries '{"name": "Ridge"}'
 post "$ann" /apiaries/1/hives '{"tag": "A1"}'
@@ -56,7 +57,7 @@ curl -s 127.0.0.1:8080/owed -H "Authorization: Bearer $gus"    # Ann is owed 195
 | `POST /apiaries/:id/quarantines` | inspector | `reason` |
 | `POST /quarantines/:id/lift` | inspector | |
 | `GET /quarantines` | the apiary's beekeeper, inspectors | |
-| `POST /contracts` | grower | As above. `deliver_by` is optional, from `starts_on` through `ends_on`, and is `ends_on` if it's left out. With `booked_only`, which is false if it's left out, every placement needs an accepted booking |
+| `POST /contracts` | grower | As above. `ends_on` is at most 365 days after `starts_on`, or it gets 400. `deliver_by` is optional, from `starts_on` through `ends_on`, and is `ends_on` if it's left out. With `booked_only`, which is false if it's left out, every placement needs an accepted booking |
 | `DELETE /contracts/:id` | its grower | Withdraws a contract that has never had a placement, and has no accepted booking. Its other bookings go with it |
 | `GET /contracts`, `GET /contracts/:id` | its grower, inspectors, and beekeepers, who must have had a booking there if it's `booked_only` | The second adds `bands`, `hives_placed` and `hives_held`, the slots that bookings hold |
 | `POST /contracts/:id/bookings` | its grower | `beekeeper_id`, `hive_count`, and `due_on`, which is `deliver_by` if it's left out. It holds that many spare slots from now through `due_on`, in UTC |

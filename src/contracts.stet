@@ -87,6 +87,7 @@ data NewContract is Json {
   booked_only: Bool = false,
 }
   where starts_on <= ends_on, "can't end before it starts",
+    ends_on.day_number() - starts_on.day_number() <= 365, "can't end over 365 days after it starts",
     starts_on <= (deliver_by else ends_on) <= ends_on, "deliver_by has to be one of its days"
 
 data BandRow is Row { contract_id: Id<Contracts>, band: Band }
