@@ -81,7 +81,7 @@ curl -s 127.0.0.1:8080/owed -H "Authorization: Bearer $gus"    # Ann is owed 195
 - No other program may write to the database. It takes a writer's word for a row's time, so one that backdated a row could change what's owed on a contract that has ended.
 - Once `/owed` shows `has_ended` for a contract, its amounts are final.
 - A placement takes no longer as its booking fills. An offer, a placement with no booking and `GET /contracts/:id` each add up the contract's bookings that still hold slots, which took about 20 ms with 100,000 of them. Withdrawing a contract with that many took 5 s.
-- `/owed` is worked out on each request. With 500,000 inspections behind it, it took 3 to 7 s and was 63 MB, and each contract adds 1 or 2 ms. It fails with 507 somewhere between one and two million inspections, and with 504 after 30 s, so a grower of that size should ask by contract.
+- `/owed` is worked out on each request. With 500,000 inspections behind it, it took about 3 s and was 80 MB, and each contract adds 1 or 2 ms. It fails with 507 somewhere above one and a half million inspections, and with 504 after 30 s, so a grower of that size should ask by contract.
 
 ## What's proved, checked and tested
 

@@ -14,7 +14,10 @@ import ./pay { Average, Band, Earnings, Inspection, Money, Slot }
 
 pub fn add_routes(edit router: http.Router<Text>) {
   // A large grower's report has hundreds of thousands of inspections.
-  router.with(http.Options { cpu: 5s }, group => group.read_with_access("GET /owed", list_owed))
+  router.with(
+    http.Options { cpu: 5s, memory: 384 << 20 },
+    group => group.read_with_access("GET /owed", list_owed),
+  )
 }
 
 type Status = in_band | below_bands | unsampled
