@@ -118,7 +118,7 @@ Apart from a move's, the checks for these rules are also proved to refuse nothin
 
 **Where the proofs stop.** They don't see into SQL, and they leave out some of the code around it. So these are only tested:
 - **Finding the facts.** That includes who owns a hive or an apiary, where a hive is, its quarantines, its other contracts and its latest inspection, and leaving out cancelled placements and void inspections.
-- **Counting slots.** That includes the lowest free slot, the filled and held slots, the booking to draw on, and its `delivered`. So NOTES.md's rules 12 to 14 rest on tests as well as proofs.
+- **Counting slots.** That includes the lowest free slot, the filled and held slots, the booking to draw on, and its `delivered`. So NOTES.md's rules 11 to 13 rest on tests as well as proofs.
 - **Locking and waiting.** It's proved that those steps are called, but not that they hold anyone up.
 - **Saving.** That a request which passes its checks is saved, with the values that were sent and checked, and that it changes nothing else. For example, no proof says that registering a tag again doesn't move its hive.
 - **Putting `/owed` together.** That it lists every beekeeper and contract that it should, pairs each hive with its replacement, gives each beekeeper their own slots and amounts, and shows the right `average_frames`, `status` and `has_ended`.
