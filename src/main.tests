@@ -1,57 +1,13 @@
 // Tests of the whole server, which cover routes that are added later too.
-import tasks
-import time
 import server/access_test { Customer }
 import server/request_search
-import server/scenarios { Reply }
+import server/scenarios
 import ./scenes {
   created, fake_keys, join, new_contract, new_quarantine, new_yard, refusal, sample, with_server,
 }
 
 with scenarios
 with Keys, keys.KeyChecks = fake_keys()
-
-fn moment_at(reply: Reply, field: Str) -> Moment {
-  time.parse(reply.text_at(field)) else panic("that field is a time")
-}
-
-test "a placement that races a quarantine is either before it or refused" {
-  with_server(() => {
-    (ann, ida) = (new_yard("ann"), join("ida", :inspector))
-    contract = new_contract(join("gus", :grower))
-    delay = each(0ms, 1ms, 2ms, 4ms, 8ms, 16ms, 32ms, 64ms)
-    replies = tasks.map_index(4, i => {
-      if i < 3 { return ann.place(contract, ann.hives[i]) }
-      scenarios.wait(delay)
-      ida.post("/apiaries/{ann.apiary}/quarantines", `{"reason":"Mites"}`)
-    })
-
-    declared_at = moment_at(replies[3], "declared_at")
-    for i in 0..3 {
-      if replies[i].status() == 201 {
-        expect moment_at(replies[i], "placed_at") <= declared_at
-      } else {
-        expect refusal(replies[i]) == "apiary_quarantined"
-      }
-    }
-  })
-}
-
-test "a replacement that races a better inspection doesn't remove a hive that was found strong" {
-  with_server(() => {
-    (ann, ida) = (new_yard("ann"), join("ida", :inspector))
-    weak = created(ann.place(new_contract(join("gus", :grower)), ann.hives[0]))
-    _ = created(sample(ida, weak, 1))
-
-    first = each(0, 1)
-    statuses = tasks.map_index(2, i => {
-      reply = if i == first { sample(ida, weak, 9) } else { ann.replace(weak, ann.hives[1]) }
-      reply.status()
-    })
-
-    expect statuses.sorted() == [201, 409]
-  })
-}
 
 test "a replacement whose reply is lost can be sent again, and is made once" {
   set_time_limit(2m)

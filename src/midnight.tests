@@ -2,20 +2,15 @@
 // report with writes from the contract's last moments.
 import keys
 import tasks
-import time
 import server/db
 import server/scenarios
 import server/test_db
-import ./scenes { created, fake_keys, join, new_contract, new_yard, sample, terms, with_server }
+import ./scenes {
+  created, fake_keys, join, new_contract, new_yard, sample, set_clock, terms, with_server,
+}
 
 with scenarios
 with Keys, keys.KeyChecks = fake_keys()
-
-// Sets the clock to this long before the end of a day.
-fn move_to_end_of(day: Str, margin: Duration) {
-  start = time.parse("{day}T00:00:00Z") else panic("that's a date")
-  scenarios.move_clock(start + 24h - margin - Clock.now())
-}
 
 // Stands for a slow database. A write that has been accepted can't be saved until this ends, since
 // its row refers to an account, or is a placement.
@@ -36,7 +31,7 @@ test "an inspection that's saved after midnight is in the first report that says
     placed = created(ann.place(new_contract(gus), ann.hives[0]))
     _ = created(sample(ida, placed, 9))
 
-    move_to_end_of("2027-03-03", 1s)
+    set_clock("2027-03-03T23:59:59")
     tasks.each_index(3, i => match i {
       0 => hold_up_writes(2s)
       1 => {
@@ -74,7 +69,7 @@ test "no report that says a contract has ended ever changes" {
 
       // The reports are asked for on both sides of midnight, since one takes a while to read.
       path = "/owed?contract_id={contract}"
-      move_to_end_of(day, 200ms)
+      set_clock("{day}T23:59:59.800")
       (_, written, reports) = tasks.all(
         () => hold_up_writes(delay),
         () => {
@@ -111,7 +106,7 @@ test "a booking's slots go to nobody else until midnight, and none draws on it a
   with_server(() => {
     market = scenes.new_market(4)
     booking = market.agree(market.ann, 4, "2027-02-05")
-    move_to_end_of("2027-02-05", 250ms)
+    set_clock("2027-02-05T23:59:59.750")
     replies = tasks.map_index(8, i => {
       scenarios.wait(60ms * i)
       market.place(if i % 2 == 0 { market.ann } else { market.bo }, i / 2)

@@ -2,19 +2,14 @@
 // called for, and these show that they work.
 import keys
 import tasks
-import time
 import server/scenarios { Reply, TestClient }
 import ./scenes {
-  Yard, add_yard, created, fake_keys, join, move_hive, new_apiary, new_contract, refusal, sample,
-  with_server,
+  Yard, add_yard, created, fake_keys, join, moment_at, move_hive, new_apiary, new_contract,
+  new_yard, refusal, sample, with_server,
 }
 
 with scenarios
 with Keys, keys.KeyChecks = fake_keys()
-
-fn moment_at(reply: Reply, field: Str) -> Moment {
-  time.parse(reply.text_at(field)) else panic("that field is a time")
-}
 
 // Sends request 0 this long before request 1, or after it if `lead` is negative.
 fn race(lead: Duration, send: concurrent fn(Int) -> Reply) -> List<Reply> {
@@ -49,6 +44,28 @@ fn placements_on(grower: TestClient, contract: Int) -> Int {
   grower.get("/contracts/{contract}/placements").int_at("items.size")
 }
 
+test "a placement that races a quarantine is either before it or refused" {
+  with_server(() => {
+    (ann, ida) = (new_yard("ann"), join("ida", :inspector))
+    contract = new_contract(join("gus", :grower))
+    delay = each(0ms, 1ms, 2ms, 4ms, 8ms, 16ms, 32ms, 64ms)
+    replies = tasks.map_index(4, i => {
+      if i < 3 { return ann.place(contract, ann.hives[i]) }
+      scenarios.wait(delay)
+      ida.post("/apiaries/{ann.apiary}/quarantines", `{"reason":"Mites"}`)
+    })
+
+    declared_at = moment_at(replies[3], "declared_at")
+    for i in 0..3 {
+      if replies[i].status() == 201 {
+        expect moment_at(replies[i], "placed_at") <= declared_at
+      } else {
+        expect refusal(replies[i]) == "apiary_quarantined"
+      }
+    }
+  })
+}
+
 test "a replacement that races a quarantine is either before it or refused" {
   at_every_lead((round, lead, ida, gus) => {
     // The replacement comes from another apiary than the weak hive did.
@@ -69,6 +86,22 @@ test "a replacement that races a quarantine is either before it or refused" {
 
     expect placements_on(gus, round.contract) == if is_replaced { 2 } else { 1 }
     is_replaced
+  })
+}
+
+test "a replacement that races a better inspection doesn't remove a hive that was found strong" {
+  with_server(() => {
+    (ann, ida) = (new_yard("ann"), join("ida", :inspector))
+    weak = created(ann.place(new_contract(join("gus", :grower)), ann.hives[0]))
+    _ = created(sample(ida, weak, 1))
+
+    first = each(0, 1)
+    statuses = tasks.map_index(2, i => {
+      reply = if i == first { sample(ida, weak, 9) } else { ann.replace(weak, ann.hives[1]) }
+      reply.status()
+    })
+
+    expect statuses.sorted() == [201, 409]
   })
 }
 
@@ -159,7 +192,7 @@ test "a hive goes to another contract only once its cancellation has been saved"
 
 test "a slot that's cancelled twice at once is freed once, and taken by one of those who want it" {
   with_server(() => {
-    (ann, bo, gus) = (scenes.new_yard("ann"), scenes.new_yard("bo"), join("gus", :grower))
+    (ann, bo, gus) = (new_yard("ann"), new_yard("bo"), join("gus", :grower))
     contract = new_contract(gus, hive_count: 2)
     mistake = created(ann.place(contract, ann.hives[0]))
     _ = created(ann.place(contract, ann.hives[1]))
@@ -310,7 +343,7 @@ test "a hive that's moved twice at once, once into a quarantine, ends up there" 
 
 test "two apiaries swap their hives at once, with no deadlock" {
   with_server(() => {
-    ridge = scenes.new_yard("ann")
+    ridge = new_yard("ann")
     yards = [copy ridge, add_yard(ridge.keeper, "creek")]
     began = Clock.now()
     replies = tasks.map_index(8, i => {

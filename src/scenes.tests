@@ -46,6 +46,10 @@ pub fn refusal(reply: Reply) -> Text {
   reply.text_at("code")
 }
 
+pub fn moment_at(reply: Reply, field: Str) -> Moment {
+  time.parse(reply.text_at(field)) else panic("that field is a time")
+}
+
 pub fn ids(list: Reply) -> List<Int> {
   List.filled_by(list.int_at("items.size"), at => list.int_at("items.{at}.id"))
 }
