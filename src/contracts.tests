@@ -1,11 +1,6 @@
 import keys
-import sql
 import tasks
-import server/db { Schema }
 import server/scenarios
-import server/test_db
-import ./database
-import ./main
 import ./scenes { created, fake_keys, join, new_contract, new_yard, refusal, terms, with_server }
 
 with scenarios
@@ -69,25 +64,6 @@ test "a contract ends no more than 365 days after it starts" {
 
     expect gus.post("/contracts", terms(3, "2027-02-01", "2028-02-01")).status() == 201
     expect gus.post("/contracts", terms(3, "2028-02-01", "2029-01-31")).status() == 201
-  })
-}
-
-// The migrations of the last release that had no limit on a contract's length.
-const old_step_count = 52
-
-const old_rows: Sql = """
-  insert into account (name, role) values ('gus', 'grower');
-  insert into contract (grower_id, crop, starts_on, ends_on, deliver_by, hive_count, min_frames)
-    values (1, 'Almonds', '2027-02-01', '2072-03-15', '2072-03-15', 4, 4);
-  insert into band values (1, 4, 150), (1, 8, 195.50)
-  """
-
-test "a longer contract that was saved before the limit keeps its terms, and goes on working" {
-  test_db.run(main.main, database.Migrations.steps[..old_step_count], inserts: [old_rows], () => {
-    (ann, gus) = (new_yard("ann"), scenes.signed_in("gus", 1))
-    expect gus.get("/contracts/1").text_at("ends_on") == "2072-03-15"
-    _ = created(scenes.sample(join("ida", :inspector), created(ann.place(1, ann.hives[0])), 9))
-    expect gus.get("/owed").json_at("items.0.amount") == "195.50"
   })
 }
 

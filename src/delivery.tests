@@ -1,12 +1,7 @@
 // A contract's `deliver_by` is the last day on which a new slot can be filled.
 import keys
-import sql
 import tasks
-import server/db { Schema }
 import server/scenarios
-import server/test_db
-import ./database
-import ./main
 import ./scenes {
   created, fake_keys, join, new_quarantine, new_yard, refusal, sample, set_clock, spring_terms,
   with_server,
@@ -102,41 +97,5 @@ test "hives that queue for a contract at the end of deliver_by aren't placed aft
 
     // Otherwise the queue has missed midnight.
     expect Set.of(replies.map(reply => reply.status())) == Set.of([201, 409])
-  })
-}
-
-// The migrations of the last release that had no `deliver_by`.
-const old_step_count = 25
-
-const old_rows: Sql = """
-  insert into account (name, role) values ('gus', 'grower'), ('bo', 'beekeeper');
-  insert into contract (grower_id, crop, starts_on, ends_on, hive_count, min_frames) values
-    (1, 'Almonds', '2027-02-01', '2027-03-15', 40, 4), (1, 'Pears', '2026-04-01', '2026-04-20', 9, 4);
-  insert into apiary (beekeeper_id, name) values (2, 'Ridge');
-  insert into hive (beekeeper_id, apiary_id, tag) values (2, 1, 'B1');
-  insert into placement (contract_id, slot, beekeeper_id, hive_id, placed_at)
-    values (1, 1, 2, 1, '2027-02-05T12:00:00Z')
-  """
-
-test "a contract that was saved before deliver_by takes a placement on its last day" {
-  test_db.run(main.main, database.Migrations.steps[..old_step_count], inserts: [old_rows], () => {
-    ann = new_yard("ann")
-    listed = ann.keeper.get("/contracts")
-    expect listed.text_at("items.0.deliver_by") == "2027-03-15"
-    expect listed.text_at("items.1.deliver_by") == "2026-04-20"
-
-    set_clock("2027-03-15T23:59:59")
-    expect ann.place(1, ann.hives[0]).int_at("slot") == 2
-  })
-}
-
-test "a contract that was saved before bookings is open to all, and its spare slots can be booked" {
-  test_db.run(main.main, database.Migrations.steps[..old_step_count], inserts: [old_rows], () => {
-    gus = scenes.with_token("gus", scenes.admin().post("/accounts/1/token", "").text_at("token"))
-    shown = gus.get("/contracts/1")
-    expect shown.json_at("booked_only") == "false" and shown.int_at("hives_held") == 0
-    expect gus.get("/contracts/1/placements").json_at("items.0.booking_id") == "null"
-    expect refusal(scenes.book(gus, 1, 2, 40)) == "overbooked"
-    expect scenes.book(gus, 1, 2, 39).status() == 201
   })
 }

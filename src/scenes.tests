@@ -125,6 +125,12 @@ pub fn Yard.cancel(self, placement: Int) -> Reply {
   @keeper.post("/placements/{placement}/cancel", "")
 }
 
+// Returns the apiary that each of a contract's placements shows.
+pub fn origins(viewer: TestClient, contract: Int) -> List<Int> {
+  listed = viewer.get("/contracts/{contract}/placements")
+  List.filled_by(listed.int_at("items.size"), at => listed.int_at("items.{at}.apiary_id"))
+}
+
 // Time passes quickest while the server is off.
 pub fn pass_days(days: Int) {
   kill()

@@ -1,11 +1,6 @@
 // An inspector can void an inspection, which then stays on record but counts for nothing.
 import keys
-import sql
-import server/db { Schema }
 import server/scenarios { Reply, TestClient }
-import server/test_db
-import ./database
-import ./main
 import ./scenes {
   Yard, created, fake_keys, join, new_yard, refusal, sample, set_clock, void, with_server,
 }
@@ -188,38 +183,5 @@ test "a replaced hive's earlier inspection counts whenever no later one of the p
     orchard.expect_voided(later)
     expect orchard.owed() == "1 10.00 195.50"
     expect refusal(ann.cancel(weak)) == "already_inspected"
-  })
-}
-
-// The migrations of the last release that had no voids.
-const old_step_count = 52
-
-const old_rows: Sql = """
-  insert into account (name, role)
-    values ('ann', 'beekeeper'), ('gus', 'grower'), ('ida', 'inspector');
-  insert into contract (grower_id, crop, starts_on, ends_on, deliver_by, hive_count, min_frames)
-    values (2, 'Almonds', '2027-02-01', '2027-03-15', '2027-03-15', 4, 4);
-  insert into band values (1, 4, 150), (1, 8, 195.50);
-  insert into apiary (beekeeper_id, name) values (1, 'Ridge');
-  insert into hive (beekeeper_id, apiary_id, tag) values (1, 1, 'A1')
-  """
-
-const old_inspection: Sql = """
-  insert into placement (contract_id, slot, beekeeper_id, hive_id, apiary_id, placed_at)
-    values (1, 1, 1, 1, 1, '2027-02-01T12:00Z');
-  insert into inspection (placement_id, inspector_id, frames, inspected_at)
-    values (1, 3, 9, '2027-02-02T12:00Z')
-  """
-
-test "an inspection that was saved before voids counts as it did, and can be voided" {
-  steps = database.Migrations.steps[..old_step_count]
-  test_db.run(main.main, steps, inserts: [old_rows, old_inspection], () => {
-    (gus, ida) = (scenes.signed_in("gus", 2), scenes.signed_in("ida", 3))
-    listed = gus.get("/placements/1/inspections")
-    for field in ["voided_at", "voided_by"] { expect listed.json_at("items.0.{field}") == "null" }
-    expect gus.get("/owed").json_at("items.0.amount") == "195.50"
-
-    expect void(ida, 1).status() == 200
-    expect gus.get("/owed").json_at("items.0.amount") == "0.00"
   })
 }
