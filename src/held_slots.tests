@@ -99,7 +99,7 @@ test "an offer holds its slots against its own beekeeper, until they accept it" 
 test "a booking excuses no hive from a quarantine, and earns nothing" {
   with_server(() => {
     market = new_market(4)
-    (ridge, creek) = (market.ann, scenes.add_yard(market.ann.keeper, "Creek"))
+    (ridge, creek) = (market.ann, market.creek)
     _ = [market.agree(ridge, 2), market.agree(market.bo, 2)]
     _ = scenes.new_quarantine(market.ida, ridge.apiary)
     set_clock("2027-02-01T12:00:00")

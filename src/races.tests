@@ -361,10 +361,9 @@ test "two apiaries swap their hives at once, with no deadlock" {
 // Like `at_every_lead`, where each round has an empty contract for one hive, on 1 February.
 fn over_one_slot(play: fn(scenes.Market, Duration) -> Bool) {
   with_server(() => {
-    var market = scenes.new_market(1), wins = List<Bool>()
-    scenes.set_clock("2027-02-01T12:00:00")
+    var market = scenes.running_market(1), wins = List<Bool>()
     for ms in -60..=60 by 5 {
-      market.contract = created(market.gus.post("/contracts", scenes.spring_terms(1, "2027-02-10")))
+      market.contract = market.add_contract(1)
       wins.push(play(market, 1ms * ms))
     }
 

@@ -101,15 +101,20 @@ pub fn new_contract(grower: TestClient, hive_count: Int = 3) -> Int {
   created(grower.post("/contracts", terms(hive_count)))
 }
 
-// A beekeeper with an apiary of four hives.
+// A beekeeper, one of their apiaries, and the hives that were registered there.
 pub data Yard { keeper: TestClient, keeper_id: Int, apiary: Int, hives: List<Int> }
 
+// A new beekeeper with an apiary of four hives.
 pub fn new_yard(name: Str) -> Yard { add_yard(join(name, :beekeeper), name) }
 
 pub fn add_yard(keeper: TestClient, name: Str) -> Yard {
+  add_yard_of(keeper, name, List.filled_by(4, i => "{name} {i}"))
+}
+
+fn add_yard_of(keeper: TestClient, name: Str, tags: [Text]) -> Yard {
   added = keeper.post("/apiaries", json.object().put("name", name).finish())
   apiary = created(added)
-  hives = List.filled_by(4, i => new_hive(keeper, apiary, "{name} {i}"))
+  hives = tags.map(tag => new_hive(keeper, apiary, tag))
   Yard { keeper, keeper_id: added.int_at("beekeeper_id"), apiary, hives }
 }
 
@@ -173,17 +178,43 @@ pub fn release(client: TestClient, booking: Int) -> Reply {
   client.post("/bookings/{booking}/release", "")
 }
 
-// Two beekeepers, an inspector, and Gus's spring contract, whose `deliver_by` is 10 February.
-pub data Market { ann: Yard, bo: Yard, gus: TestClient, ida: TestClient, contract: Int }
+// Gus's spring contract, and the people around it, whose accounts are 1 to 5 in this order.
+pub data Market {
+  ann: Yard,    // Ridge, with A1 to A4
+  creek: Yard,  // Ann's other apiary, with C1
+  bo: Yard,     // Marsh, with B1 to B4
+  gus: TestClient,
+  ida: TestClient,
+  ivo: TestClient,
+  contract: Int,
+}
 
-// This sets the clock to 10 January.
-pub fn new_market(hive_count: Int, is_booked_only: Bool = false) -> Market {
+// This sets the clock to 10 January, before the contract starts.
+pub fn new_market(
+  hive_count: Int,
+  is_booked_only: Bool = false,
+  deliver_by: Str = "2027-02-10",
+) -> Market {
   set_clock("2027-01-10T12:00:00")
-  (ann, bo) = (new_yard("Ann"), new_yard("Bo"))
-  (gus, ida) = (join("Gus", :grower), join("Ida", :inspector))
-  body = spring_terms(hive_count, "2027-02-10")
+  ann = add_yard_of(join("Ann", :beekeeper), "Ridge", ["A1", "A2", "A3", "A4"])
+  creek = add_yard_of(ann.keeper, "Creek", ["C1"])
+  bo = add_yard_of(join("Bo", :beekeeper), "Marsh", ["B1", "B2", "B3", "B4"])
+  (gus, ida, ivo) = (join("Gus", :grower), join("Ida", :inspector), join("Ivo", :inspector))
+  body = spring_terms(hive_count, deliver_by)
   contract = created(gus.post("/contracts", if is_booked_only { booked_only(body) } else { body }))
-  Market { ann, bo, gus, ida, contract }
+  Market { ann, creek, bo, gus, ida, ivo, contract }
+}
+
+// A new market at noon on 1 February, its contract's first day.
+pub fn running_market(hive_count: Int, deliver_by: Str = "2027-02-10") -> Market {
+  market = new_market(hive_count, deliver_by: deliver_by)
+  set_clock("2027-02-01T12:00:00")
+  market
+}
+
+// Returns the id of another of Gus's spring contracts.
+pub fn Market.add_contract(self, hive_count: Int) -> Int {
+  created(@gus.post("/contracts", spring_terms(hive_count, "2027-02-10")))
 }
 
 pub fn Market.book(self, yard: Yard, count: Int, due_on: Str? = none) -> Reply {
