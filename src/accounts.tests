@@ -22,6 +22,14 @@ test "only the admin manages accounts" {
   })
 }
 
+test "accounts can share a name" {
+  with_server(() => {
+    _ = (join("Ann", :beekeeper), join("Ann", :beekeeper))
+    expect join("Gus", :grower).get("/beekeepers").json_at("items")
+      == `[{"id":1,"name":"Ann"},{"id":2,"name":"Ann"}]`
+  })
+}
+
 test "a new token ends the last one" {
   with_server(() => {
     ann = join("ann", :beekeeper)

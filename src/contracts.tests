@@ -38,16 +38,30 @@ test "terms that make no sense are refused" {
       terms(hive_count: 0),
       terms(starts_on: "2027-03-04"),
       terms(starts_on: "2027-02-30"),
-      terms(starts_on: "0000-01-01"),
+      terms(starts_on: "0000-01-01", ends_on: "0000-02-01"),
       terms(bands: "[]"),
       terms(bands: `[{"min_frames":4,"rate":1},{"min_frames":4,"rate":2}]`),
       terms(bands: `[{"min_frames":-1,"rate":1}]`),
       terms(bands: `[{"min_frames":4,"rate":-1}]`),
       terms(bands: `[{"min_frames":4,"rate":1.005}]`),
+      terms(bands: `[{"min_frames":4,"rate":1000000.01}]`),
     ]
 
     for body in bad_terms { expect gus.post("/contracts", body).status() == 400 }
     expect gus.get("/contracts").int_at("items.size") == 0
+  })
+}
+
+test "a contract may be in the year 1, and a rate may be anything from 0 to 1,000,000" {
+  with_server(() => {
+    gus = join("gus", :grower)
+    extremes = [
+      terms(starts_on: "0001-01-01", ends_on: "0001-02-01"),
+      terms(bands: `[{"min_frames":4,"rate":0}]`),
+      terms(bands: `[{"min_frames":4,"rate":1000000}]`),
+    ]
+
+    for body in extremes { expect gus.post("/contracts", body).status() == 201 }
   })
 }
 

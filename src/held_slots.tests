@@ -1,7 +1,9 @@
 // How placements draw on bookings, and keep out of the slots that those hold.
 import keys
 import server/scenarios
-import ./scenes { created, fake_keys, new_market, refusal, release, sample, set_clock, with_server }
+import ./scenes {
+  created, fake_keys, new_market, refusal, release, running_market, sample, set_clock, with_server,
+}
 
 with scenarios
 with Keys, keys.KeyChecks = fake_keys()
@@ -71,6 +73,52 @@ test "a booking holds its slots through due_on, and a later cancellation leaves 
     expect refusal(market.book(bo, 1)) == "delivery_closed"
     set_clock("2027-03-16T00:00:00")
     expect refusal(market.book(bo, 1)) == "ended"
+  })
+}
+
+test "a booked hive that's moved and then cancelled gives its slot back to its booking" {
+  with_server(() => {
+    market = running_market(3)
+    (ann, bo, ridge, creek) = (market.ann, market.bo, market.ann.apiary, market.creek.apiary)
+    booking = market.agree(ann, 2)
+    mistake = created(market.place(ann, 0))
+    expect market.place(bo, 0).int_at("slot") == 2
+    weak = created(sample(market.ida, mistake, 2))
+    expect scenes.move_hive(ann.keeper, ann.hives[0], creek).status() == 200
+    expect scenes.void(market.ida, weak).status() == 200
+
+    cancelled = ann.cancel(mistake)
+    expect cancelled.int_at("apiary_id") == ridge and cancelled.int_at("current_apiary_id") == creek
+    expect cancelled.int_at("booking_id") == booking
+    expect market.placed_and_held() == (1, 2) and market.shown(booking, "delivered") == "0"
+    expect refusal(market.place(bo, 1)) == "slots_reserved"
+
+    again = market.place(ann, 0)
+    expect again.int_at("slot") == 1 and again.int_at("booking_id") == booking
+    expect scenes.origins(market.gus, market.contract) == [ridge, bo.apiary, creek]
+    listed = market.gus.get("/contracts/{market.contract}/placements")
+    for at in [0, 2] {
+      expect listed.json_at("items.{at}.current_apiary_id") == "null"
+    }
+  })
+}
+
+test "a booking holds a number of slots, and not the ones that its hives were in" {
+  with_server(() => {
+    market = running_market(4)
+    (ann, bo) = (market.ann, market.bo)
+    booking = market.agree(ann, 1)
+    hers = created(market.place(ann, 0))
+    his = List.filled_by(3, at => created(market.place(bo, at)))
+    expect bo.cancel(his[2]).status() == 200 and ann.cancel(hers).status() == 200
+    expect market.placed_and_held() == (2, 1)
+
+    unbooked = market.place(bo, 2)
+    expect unbooked.int_at("slot") == 1 and unbooked.json_at("booking_id") == "null"
+    booked = market.place(ann, 1)
+    expect booked.int_at("slot") == 4 and booked.int_at("booking_id") == booking
+    expect refusal(market.place(ann, 2)) == "contract_full"
+    expect market.placed_and_held() == (4, 0)
   })
 }
 

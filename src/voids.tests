@@ -140,6 +140,35 @@ test "an inspection can be voided until the contract's last moment, and not afte
   })
 }
 
+test "a void is taken after deliver_by and under a quarantine, and its key is its sender's alone" {
+  with_server(() => {
+    market = running_market(40, deliver_by: "2027-02-01")
+    (gus, placed) = (market.gus, created(market.place(market.ann, 0)))
+    (nine, two) = (market.inspect(placed, 9), market.inspect(placed, 2))
+
+    set_clock("2027-02-03T12:00:00")
+    _ = scenes.new_quarantine(market.ida, market.ann.apiary)
+    ida = market.ida.with_header("idempotency-key", "k")
+    voided = void(ida, two)
+    expect voided.status() == 200
+    expect refusal(void(market.ivo.with_header("idempotency-key", "k"), two)) == "already_voided"
+    repeated = void(ida, two)
+    expect repeated.status() == 200 and repeated.body == voided.body
+
+    expect market.owed() == "1 9.00 195.50"
+    (report, counted) = (gus.get("/owed"), "items.0.contracts.0.inspections")
+    expect report.int_at("{counted}.size") == 1 and report.int_at("{counted}.0.id") == nine
+    for field in ["voided_at", "voided_by"] {
+      expect report.json_at("{counted}.0.{field}") == "null"
+    }
+
+    path = "/placements/{placed}/inspections?limit=1"
+    first_page = gus.get(path)
+    expect scenes.ids(first_page) == [nine]
+    expect scenes.ids(gus.get("{path}&after={first_page.text_at("next")}")) == [two]
+  })
+}
+
 test "a replaced hive's inspection can be voided, and its replacement stands" {
   with_server(() => {
     market = running_market(40)
