@@ -6,5 +6,7 @@ limits src/main.stet
   may connect to $DATABASE_URL
 
   // One file says which rows a statement can reach. Plain SQL can reach any (stet doc POSTGRES).
-  only src/access may use server/tables
+  // src/slots has no handlers, keeps one table to itself, and gives out only counts and openings.
+  only src/access, src/slots may use server/tables
+  only src/slots may use src/access.all_bookings_on, src/access.all_placements_on
   nobody may use db.unchecked

@@ -5,11 +5,9 @@ import error
 import json { Json }
 import keys
 import sql { Row }
-import time { Date }
 import server/auth
 import server/db { Tx }
 import server/http { SignedIn, Staff }
-import server/row
 import server/row_ids { Id }
 import server/tables
 import server/verbs { NoDatabase }
@@ -328,11 +326,9 @@ pub fn with_grower_names(booked: sql.Rows<Bookings>) -> sql.Rows<Booking> {
     """
 }
 
-// The offered and accepted bookings that still hold a slot of the contract, whoever's they are.
-fn holding(id: Id<Contracts>, today: Date) -> sql.Rows<Bookings> {
-  Bookings.rows()
-    .read_only()
-    .where("contract_id = {id} and released_at is null and due_on >= {today} and not is_filled")
+// A contract's bookings, whoever's they are. package.stet keeps this for counting its slots.
+pub fn all_bookings_on(id: Id<Contracts>) -> sql.Rows<Bookings> {
+  Bookings.rows().read_only().where("contract_id = {id}")
 }
 
 // ## Placements
@@ -364,6 +360,11 @@ pub fn Beekeeper.placements(self) -> sql.Writable<Placements, sql.Everyone> {
   Placements.rows().restrict_to("beekeeper_id = {@id}")
 }
 
+// A contract's placements, whoever's they are. package.stet keeps this for counting its slots.
+pub fn all_placements_on(id: Id<Contracts>) -> sql.Rows<Placements> {
+  Placements.rows().read_only().where("contract_id = {id}")
+}
+
 // Whoever may see a placement may see its hive's tag, its replacement and its inspections, so those
 // are looked up by their keys alone. Given a beekeeper to test too, Postgres may search all of a
 // new one's rows for each placement, believing that there are none. The `limit` has it look up each
@@ -388,79 +389,6 @@ pub fn Party.shown_placements(self) -> sql.Rows<Placement> {
       select * from {Hives.rows()} where hive.id = placement.hive_id limit 1
     ) hive
     """
-}
-
-// ## Slots
-
-// A contract's slots are filled from 1 up, by all of its beekeepers. This table lists those that a
-// cancellation has emptied, until they're filled again, so that finding one takes no search.
-type EmptiedSlots {}
-EmptiedSlots is tables.Shared { name = "emptied_slot" }
-
-pub fn mark_slot_emptied(edit tx: Tx, id: Id<Contracts>, slot: Int) {
-  tx.execute("insert into {EmptiedSlots.rows()} (contract_id, slot) values ({id}, {slot})")
-}
-
-pub fn mark_slot_filled(edit tx: Tx, id: Id<Contracts>, slot: Int) {
-  tx.execute("delete from {EmptiedSlots.rows()} where contract_id = {id} and slot = {slot}")
-}
-
-data SlotNumber is Row { slot: Int }
-
-fn highest_filled_slot(id: Id<Contracts>) -> sql.Rows<SlotNumber> {
-  """
-    select coalesce(max(slot), 0) as slot from {Placements.rows()}
-    where contract_id = {id} and cancelled_at is null
-    """
-}
-
-// The rest of a contract's slots are spare.
-pub data Tally is Row { filled: Int, held: Int }
-
-fn tally_of(id: Id<Contracts>, today: Date) -> sql.Rows<Tally> {
-  """
-    select booked.held, highest.slot - (
-      select count(*) from {EmptiedSlots.rows()} gap
-      where gap.contract_id = {id} and gap.slot < highest.slot
-    ) as filled
-    from {highest_filled_slot(id)} highest,
-      (select coalesce(sum(hive_count - delivered), 0) as held from {holding(id, today)}) booked
-    """
-}
-
-pub fn tally(edit tx: Tx, id: Id<Contracts>, today: Date) -> Tally {
-  row.required(tx.one<Tally>("select * from {tally_of(id, today)} tally"))
-}
-
-// What a contract has for a beekeeper's next hive.
-pub data Opening is Row {
-  // The lowest free slot, which is past the hive count if the contract is full.
-  slot: Int,
-
-  // Of their accepted bookings that still hold a slot, the earliest due and then the oldest.
-  booking_id: Id<Bookings>?,
-
-  // The slots that are filled or held. They're only counted if some are held and there's no booking
-  // to draw on, since any free slot will do otherwise.
-  taken: Int?,
-}
-
-pub fn opening(edit tx: Tx, keeper: Beekeeper, id: Id<Contracts>, today: Date) -> Opening {
-  row.required(tx.one<Opening>("""
-    select
-      coalesce(
-        (select min(slot) from {EmptiedSlots.rows()} where contract_id = {id}), highest.slot + 1
-      ) as slot,
-      drawn.id as booking_id,
-      (
-        select tally.filled + tally.held from {tally_of(id, today)} tally
-        where drawn.id is null and tally.held > 0
-      ) as taken
-    from {highest_filled_slot(id)} highest left join (
-      select id from {holding(id, today)}
-      where beekeeper_id = {keeper.id} and accepted_at is not null order by due_on, id limit 1
-    ) drawn on true
-    """))
 }
 
 // ## Inspections

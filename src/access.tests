@@ -1,4 +1,5 @@
 // What it costs the database to work out which contracts a beekeeper may see.
+import server/row
 import server/scenarios
 import server/test_db
 import ./scenes { booked_only, created, fake_keys, new_market, spring_terms, with_server }

@@ -10,10 +10,11 @@ import server/http { Created }
 import server/row
 import server/row_ids { Id }
 import server/verbs { Verbs }
-import ./access { Beekeeper, Bookings, Contracts, Grower, Party, Supplier, Tally, Trader }
+import ./access { Beekeeper, Bookings, Contracts, Grower, Party, Supplier, Trader }
 import ./contracts { Contract, HiveCount }
 import ./inputs { Paging }
 import ./rules
+import ./slots { Tally }
 
 pub fn add_routes(edit router: http.Router<Text>) {
   router.read("GET /bookings", list_bookings)
@@ -100,7 +101,7 @@ fn offer(grower: Grower, edit tx: Tx, id: Id<Contracts>, new: NewBooking) -> Cre
   contract = access.lock_contract(edit tx, grower.party(), id)
   keeper = error.found(tx.find<Supplier>(grower.beekeepers(), new.beekeeper_id))
   now = Clock.now()
-  tally = access.tally(edit tx, contract.id, time.date(now))
+  tally = slots.tally(edit tx, contract.id, time.date(now))
   due_on = new.due_on else contract.deliver_by
   rules.check_offer(contract, tally, new.hive_count, due_on, time.date(now))
 
@@ -164,9 +165,4 @@ fn record_release(edit tx: Tx, trader: Trader, booking: Booking, now: Moment) ->
 
   tx.must_change("update {trader.bookings()} set released_at = {now} where id = {booking.id}")
   find(edit tx, trader.party(), booking.id)
-}
-
-// Counts a placement that's being saved, or with -1, one that's being cancelled.
-pub fn add_delivered(edit tx: Tx, keeper: Beekeeper, id: Id<Bookings>, change: Int) {
-  tx.must_change("update {keeper.bookings()} set delivered = delivered + {change} where id = {id}")
 }

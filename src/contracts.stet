@@ -14,6 +14,7 @@ import ./access { Bands, Contracts, Grower, Party }
 import ./bookings
 import ./inputs { Name, Paging }
 import ./pay { Band, Frames }
+import ./slots
 
 pub fn add_routes(edit router: http.Router<Text>) {
   router.query("GET /contracts", list_contracts)
@@ -61,7 +62,7 @@ fn show_contract(party: Party, edit tx: Tx, id: Id<Contracts>) -> Details {
 
   // The time is read once the snapshot has begun. An earlier one could count a booking that has
   // closed, along with the hives that have since taken its slots.
-  tally = access.tally(edit tx, id, time.date(Clock.now()))
+  tally = slots.tally(edit tx, id, time.date(Clock.now()))
   Details {
     contract: format.Flat(contract),
     bands,

@@ -21,6 +21,7 @@ import ./inspections
 import ./owed
 import ./placements
 import ./quarantines
+import ./slots
 
 // A placement is judged on the contract, the slot, the hive and the time as they were read under
 // their locks, in the transaction that saves it. The contract's lock comes first.
@@ -91,7 +92,7 @@ claim never uses access.Beekeeper.hives except [
 // A booking is judged on the time and its contract's slots as they were read under that one's lock.
 claim before bookings.record(_, _, contract, tally, _, now) inside db.change {
   access.lock_contract returned contract and after access.lock_contract returned _ {
-    Clock.now returned now and access.tally(_, contract.id, time.date(now)) returned tally
+    Clock.now returned now and slots.tally(_, contract.id, time.date(now)) returned tally
   }
 }
 
@@ -108,13 +109,14 @@ claim before bookings.record_release(_, _, booking, now) inside db.change {
 
 claim never uses access.Grower.bookings except [bookings.record]
 
-claim never uses access.Beekeeper.bookings except [
-  bookings.record_acceptance,
-  bookings.add_delivered,
-]
+claim never uses access.Beekeeper.bookings except [bookings.record_acceptance, slots.add_delivered]
 
 claim never uses access.Trader.bookings except [bookings.record_release]
-claim never uses bookings.add_delivered except [placements.record, placements.record_cancellation]
+
+// A slot, and its booking's count, only change along with a placement.
+claim never uses slots.add_delivered except [slots.fill, slots.empty]
+claim never uses slots.fill except [placements.record]
+claim never uses slots.empty except [placements.record_cancellation]
 
 fn add_routes(edit router: http.Router<Text>) {
   accounts.add_routes(edit router)

@@ -9,12 +9,12 @@ import server/http { Created }
 import server/row
 import server/row_ids { Id }
 import server/verbs { Verbs }
-import ./access { Apiaries, Beekeeper, Bookings, Contracts, Hives, Opening, Party, Placements }
-import ./bookings
+import ./access { Apiaries, Beekeeper, Bookings, Contracts, Hives, Party, Placements }
 import ./contracts { Contract }
 import ./inputs { Paging }
 import ./pay { Frames }
 import ./rules { Offered }
+import ./slots { Opening }
 
 pub fn add_routes(edit router: http.Router<Text>) {
   router.query("GET /contracts/:id/placements", list_placements)
@@ -88,7 +88,7 @@ fn place(
   contract = access.lock_contract(edit tx, keeper.party(), id)
   hive = lock_hive(edit tx, keeper, new.hive_id, contract.id)
   now = Clock.now()
-  opening = access.opening(edit tx, keeper, contract.id, time.date(now))
+  opening = slots.opening(edit tx, keeper, contract.id, time.date(now))
   if rules.placement_refusal(contract, opening, hive.offered, time.date(now)) is some(refusal) {
     fail refusal.to_error()
   }
@@ -186,7 +186,7 @@ pub spec fn was_chosen_under_lock(
 ) -> Bool {
   match position {
     :next_slot(next) => after access.lock_contract returned _ {
-      access.opening(_, keeper, contract.id, today) returned next
+      slots.opening(_, keeper, contract.id, today) returned next
     }
     :in_place_of(weak) => was_read_under_lock(weak, contract)
   }
@@ -217,8 +217,7 @@ fn record(
     :in_place_of(weak) => (weak.slot, weak.id, none)
   }
 
-  if position is :next_slot(_) { access.mark_slot_filled(edit tx, contract.id, slot) }
-  if booking_id is some(drawn) { bookings.add_delivered(edit tx, keeper, drawn, 1) }
+  if position is :next_slot(next) { slots.fill(edit tx, keeper, contract.id, next) }
   id = row.required(tx.execute_one<Int>("""
     insert into {keeper.placements()}
       (contract_id, slot, beekeeper_id, hive_id, apiary_id, placed_at, replaces_id, booking_id)
@@ -247,7 +246,6 @@ fn record_cancellation(
   proved require mistake.replaced_by_id is none and mistake.replaces_id is none
 
   tx.must_change("update {keeper.placements()} set cancelled_at = {now} where id = {mistake.id}")
-  access.mark_slot_emptied(edit tx, contract.id, mistake.slot)
-  if mistake.booking_id is some(drawn) { bookings.add_delivered(edit tx, keeper, drawn, -1) }
+  slots.empty(edit tx, keeper, mistake)
   find(edit tx, keeper.party(), mistake.id)
 }

@@ -4,11 +4,11 @@
 import error
 import sql { Row }
 import time { Date }
-import ./access { Opening, Tally }
 import ./bookings { Booking }
 import ./contracts { Contract }
 import ./pay { Inspection }
 import ./placements { Placement }
+import ./slots { Opening, Tally }
 
 // A case's name is the code that the client gets with its 409.
 pub table Refusal    | message: error.Sentence {
