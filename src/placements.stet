@@ -93,7 +93,7 @@ fn place(
     fail refusal.to_error()
   }
 
-  Created(record(edit tx, keeper, contract, :next_slot(opening), hive, now))
+  Created(record(edit tx, keeper, contract, :in_opening(opening), hive, now))
 }
 
 fn replace_hive(
@@ -174,7 +174,7 @@ fn read_offered(
     """))
 }
 
-pub type Position = next_slot(Opening) | in_place_of(Placement)
+pub type Position = in_opening(Opening) | in_place_of(Placement)
 
 // The position is the beekeeper's opening that day, or one of the contract's hives, as read under
 // its lock.
@@ -185,8 +185,8 @@ pub spec fn was_chosen_under_lock(
   today: Date,
 ) -> Bool {
   match position {
-    :next_slot(next) => after access.lock_contract returned _ {
-      slots.opening(_, keeper, contract.id, today) returned next
+    :in_opening(opening) => after access.lock_contract returned _ {
+      slots.opening(_, keeper, contract.id, today) returned opening
     }
     :in_place_of(weak) => was_read_under_lock(weak, contract)
   }
@@ -203,21 +203,21 @@ fn record(
 ) -> Placement {
   proved require rules.is_running(contract, time.date(now))
   proved require rules.is_available(hive.offered, time.date(now))
-  proved require if position is :next_slot(next) { next.slot <= contract.hive_count }
-  proved require if position is :next_slot(next) { rules.is_booked_or_spare(contract, next) }
-  proved require if position is :next_slot(next) and contract.booked_only {
-    next.booking_id is not none
+  proved require if position is :in_opening(opening) { opening.slot <= contract.hive_count }
+  proved require if position is :in_opening(opening) { rules.is_booked_or_spare(contract, opening) }
+  proved require if position is :in_opening(opening) and contract.booked_only {
+    opening.room is :booked(_)
   }
 
-  proved require if position is :next_slot(_) { time.date(now) <= contract.deliver_by }
+  proved require if position is :in_opening(_) { time.date(now) <= contract.deliver_by }
   proved require if position is :in_place_of(weak) { rules.is_replaceable(contract, weak) }
 
   (slot, replaces_id, booking_id): (Int, Id<Placements>?, Id<Bookings>?) = match position {
-    :next_slot(next) => (next.slot, none, next.booking_id)
+    :in_opening(opening) => (opening.slot, none, opening.booking_id())
     :in_place_of(weak) => (weak.slot, weak.id, none)
   }
 
-  if position is :next_slot(next) { slots.fill(edit tx, keeper, contract.id, next) }
+  if position is :in_opening(opening) { slots.fill(edit tx, keeper, contract.id, opening) }
   id = row.required(tx.execute_one<Int>("""
     insert into {keeper.placements()}
       (contract_id, slot, beekeeper_id, hive_id, apiary_id, placed_at, replaces_id, booking_id)

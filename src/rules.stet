@@ -65,8 +65,11 @@ fn hive_refusal(hive: Offered, today: Date) -> Refusal? {
 }
 
 pub spec fn is_booked_or_spare(contract: Contract, opening: Opening) -> Bool {
-  opening.booking_id is not none
-    or (if opening.taken is some(taken) { taken + 1 <= contract.hive_count } else { true })
+  match opening.room {
+    :booked(_) => true
+    :none_held => opening.slot <= contract.hive_count
+    :counted(tally) => tally.filled + tally.held + 1 <= contract.hive_count
+  }
 }
 
 pub fn placement_refusal(
@@ -81,7 +84,7 @@ pub fn placement_refusal(
       and is_available(hive, today)
       and opening.slot <= contract.hive_count
       and is_booked_or_spare(contract, opening)
-      and (opening.booking_id is not none or not contract.booked_only))
+      and (opening.room is :booked(_) or not contract.booked_only))
   claim (result == some(:delivery_closed))
     == (is_running(contract, today) and today > contract.deliver_by)
 
@@ -89,10 +92,12 @@ pub fn placement_refusal(
   if today > contract.deliver_by { return :delivery_closed }
   if hive_refusal(hive, today) is some(refusal) { return refusal }
   if opening.slot > contract.hive_count { return :contract_full }
-  if opening.booking_id is not none { return none }
-  if contract.booked_only { return :not_booked }
-  if opening.taken is some(taken) and taken >= contract.hive_count { return :slots_reserved }
-  none
+  match opening.room {
+    :booked(_) => none
+    :none_held | :counted(_) if contract.booked_only => :not_booked
+    :counted(tally) if tally.spare(contract) < 1 => :slots_reserved
+    :none_held | :counted(_) => none
+  }
 }
 
 pub fn inspection_refusal(contract: Contract, placed: Placement, today: Date) -> Refusal? {
@@ -183,8 +188,7 @@ pub fn check_offer(contract: Contract, tally: Tally, hive_count: Int, due_on: Da
     fail error.bad_request("due_on can't be past, or outside starts_on through deliver_by.")
   }
 
-  spare = contract.hive_count - tally.filled - tally.held
-  if hive_count > spare { fail Refusal.overbooked.to_error() }
+  if hive_count > tally.spare(contract) { fail Refusal.overbooked.to_error() }
 }
 
 pub spec fn is_open(booking: Booking, today: Date) -> Bool {

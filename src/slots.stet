@@ -11,6 +11,7 @@ import server/row
 import server/row_ids { Id }
 import server/tables
 import ./access { Beekeeper, Bookings, Contracts }
+import ./contracts { Contract }
 import ./placements { Placement }
 
 // This lists the slots that a cancellation has emptied, until they're filled again, so that finding
@@ -32,8 +33,9 @@ fn holding(id: Id<Contracts>, today: Date) -> sql.Rows<Bookings> {
   access.all_bookings_on(id).where("released_at is null and due_on >= {today} and not is_filled")
 }
 
-// The rest of a contract's slots are spare.
 pub data Tally is Row { filled: Int, held: Int }
+
+pub fn Tally.spare(self, contract: Contract) -> Int { contract.hive_count - @filled - @held }
 
 fn tally_of(id: Id<Contracts>, today: Date) -> sql.Rows<Tally> {
   """
@@ -53,34 +55,51 @@ pub fn tally(edit tx: Tx, id: Id<Contracts>, today: Date) -> Tally {
 // ## Choosing
 
 // What a contract has for a beekeeper's next hive.
-pub data Opening is Row {
-  // The lowest free slot, which is past the hive count if the contract is full.
-  slot: Int,
-
-  // Of their accepted bookings that still hold a slot, the earliest due and then the oldest.
-  booking_id: Id<Bookings>?,
-
-  // The slots that are filled or held. They're only counted if some are held and there's no booking
-  // to draw on, since any free slot will do otherwise.
-  taken: Int?,
+pub data Opening {
+  slot: Int,  // the lowest free one, which is past the hive count if the contract is full
+  room: Room,
 }
 
+// How bookings bear on that hive. Counting takes time, so it's only done where it decides
+// something.
+pub type Room =
+  | booked(Id<Bookings>)  // The beekeeper has an accepted booking that still holds a slot.
+  | none_held             // No booking holds a slot, so every free one is spare.
+  | counted(Tally)        // Some are held, and this beekeeper can't draw on them.
+
+pub fn Opening.booking_id(self) -> Id<Bookings>? {
+  if @room is :booked(id) { id } else { none }
+}
+
+data OpeningRow is Row { slot: Int, booking_id: Id<Bookings>?, held: Int?, filled: Int? }
+
+fn OpeningRow.room(self) -> Room {
+  if @booking_id is some(id) { return :booked(id) }
+  held = @held else panic("held slots are counted if there's no booking to draw on")
+  if held == 0 { return :none_held }
+  :counted(Tally { held, filled: @filled else panic("filled slots are counted if some are held") })
+}
+
+// Of several bookings, the hive draws on the earliest due, and then the oldest. This is a single
+// statement, since others are waiting for the contract's lock. Its second `limit` keeps Postgres
+// from adding up the bookings before it knows that there's none to draw on.
 pub fn opening(edit tx: Tx, keeper: Beekeeper, id: Id<Contracts>, today: Date) -> Opening {
-  row.required(tx.one<Opening>("""
+  found = row.required(tx.one<OpeningRow>("""
     select
       coalesce(
         (select min(slot) from {EmptiedSlots.rows()} where contract_id = {id}), highest.slot + 1
       ) as slot,
-      drawn.id as booking_id,
-      (
-        select tally.filled + tally.held from {tally_of(id, today)} tally
-        where drawn.id is null and tally.held > 0
-      ) as taken
+      drawn.id as booking_id, counted.held, counted.filled
     from {highest_filled_slot(id)} highest left join (
       select id from {holding(id, today)}
       where beekeeper_id = {keeper.id} and accepted_at is not null order by due_on, id limit 1
-    ) drawn on true
+    ) drawn on true left join lateral (
+      select tally.held, case when tally.held > 0 then tally.filled end as filled
+      from {tally_of(id, today)} tally where drawn.id is null limit 1
+    ) counted on true
     """))
+
+  Opening { slot: found.slot, room: found.room() }
 }
 
 // ## Filling and emptying
@@ -88,7 +107,7 @@ pub fn opening(edit tx: Tx, keeper: Beekeeper, id: Id<Contracts>, today: Date) -
 // This goes with saving a placement in the opening.
 pub fn fill(edit tx: Tx, keeper: Beekeeper, id: Id<Contracts>, chosen: Opening) {
   tx.execute("delete from {EmptiedSlots.rows()} where contract_id = {id} and slot = {chosen.slot}")
-  if chosen.booking_id is some(drawn) { add_delivered(edit tx, keeper, drawn, 1) }
+  if chosen.room is :booked(drawn) { add_delivered(edit tx, keeper, drawn, 1) }
 }
 
 // This goes with cancelling the placement.
