@@ -222,11 +222,24 @@ pub fn Party.quarantines(self) -> sql.Rows<Quarantines> {
 
 pub fn Inspector.quarantines(self) -> sql.Writable<Quarantines, sql.Everyone> { Quarantines.rows() }
 
-pub data Quarantined is Row { apiary_id: Int }
+// Adds the column `apiary_is_quarantined` to rows that have an `apiary_id`. Anyone may learn that
+// an apiary is under quarantine, though not why. It wraps whole rows, since a piece of SQL that
+// reads a table can't be used as a column.
+fn with_quarantine<T: sql.Named, R: Row + record of Row>(rows: sql.Rows<T>) -> sql.Rows<R> {
+  """
+    select source.*, exists (
+      select 1 from {Quarantines.rows()}
+      where quarantine.apiary_id = source.apiary_id and quarantine.lifted_at is null
+    ) as apiary_is_quarantined
+    from {rows} source
+    """
+}
 
-// Anyone may learn that an apiary is under quarantine, though not why.
-pub fn quarantined() -> sql.Rows<Quarantined> {
-  "select apiary_id from {Quarantines.rows()} where lifted_at is null"
+data ApiaryKey is Row { apiary_id: Int }
+pub data QuarantineStatus is Row { apiary_is_quarantined: Bool }
+
+pub fn quarantine_status(id: Id<Apiaries>) -> sql.Rows<QuarantineStatus> {
+  with_quarantine<ApiaryKey, QuarantineStatus>("select {id}::bigint as apiary_id")
 }
 
 // ## Contracts
@@ -365,30 +378,42 @@ pub fn all_placements_on(id: Id<Contracts>) -> sql.Rows<Placements> {
   Placements.rows().read_only().where("contract_id = {id}")
 }
 
+// A Placement's columns before `with_quarantine` adds its own. `stet test` says if one is missing.
+data LookedUp is Row {
+  id: Int,
+  contract_id: Int,
+  slot: Int,
+  beekeeper_id: Int,
+  hive_id: Int,
+  hive_tag: Text,
+  apiary_id: Int,
+  current_apiary_id: Int?,
+  placed_at: Moment,
+  cancelled_at: Moment?,
+  latest_frames: Int?,
+  replaces_id: Int?,
+  replaced_by_id: Int?,
+  booking_id: Int?,
+}
+
 // Whoever may see a placement may see its hive's tag, its replacement and its inspections, so those
 // are looked up by their keys alone. Given a beekeeper to test too, Postgres may search all of a
 // new one's rows for each placement, believing that there are none. The `limit` has it look up each
 // hive by itself, where with a plain join it may read them all for every page.
 pub fn Party.shown_placements(self) -> sql.Rows<Placement> {
-  """
+  with_quarantine<LookedUp, Placement>("""
     select placement.id, placement.contract_id, placement.slot, placement.beekeeper_id,
       placement.hive_id, hive.tag as hive_tag, placement.apiary_id, placement.placed_at,
       placement.cancelled_at, placement.replaces_id, placement.booking_id,
-      exists (
-        select 1 from {quarantined()} closed where closed.apiary_id = placement.apiary_id
-      ) as apiary_is_quarantined,
       case when {@role != :grower} then hive.apiary_id end as current_apiary_id,
-      (
-        select inspection.frames from {standing_inspections()}
-        where inspection.placement_id = placement.id order by inspection.id desc limit 1
-      ) as latest_frames,
+      (select inspection.frames from {Inspections.rows()} {only_latest}) as latest_frames,
       (
         select later.id from {Placements.rows()} later where later.replaces_id = placement.id
       ) as replaced_by_id
     from {@placements()} cross join lateral (
       select * from {Hives.rows()} where hive.id = placement.hive_id limit 1
     ) hive
-    """
+    """)
 }
 
 // ## Inspections
@@ -400,10 +425,12 @@ Inspections is tables.Shared {
   fixed = ["placement_id", "inspector_id", "frames", "inspected_at"]
 }
 
-// A void inspection counts nowhere, so a hive's latest is the latest of these.
-fn standing_inspections() -> sql.Rows<Inspections> {
-  Inspections.rows().read_only().where("voided_at is null")
-}
+// Ends a subquery on `inspection`, to find the latest of the `placement` outside it. A void
+// inspection counts nowhere.
+const only_latest: Sql = """
+  where inspection.placement_id = placement.id and inspection.voided_at is null
+  order by inspection.id desc limit 1
+  """
 
 // Whoever has found a placement may see its inspections.
 pub fn inspections_of(placed: Placement) -> sql.Rows<Inspection> {
@@ -419,10 +446,7 @@ pub fn latest_inspections(placed: sql.Rows<Placements>) -> sql.Rows<Latest> {
   """
     select placement.slot, placement.replaces_id is not null as is_replacement, placement.hive_id,
       latest.*
-    from {placed} cross join lateral (
-      select * from {standing_inspections()}
-      where inspection.placement_id = placement.id order by inspection.id desc limit 1
-    ) latest
+    from {placed} cross join lateral (select * from {Inspections.rows()} {only_latest}) latest
     """
 }
 

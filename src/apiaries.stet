@@ -73,9 +73,7 @@ fn move_hive(keeper: Beekeeper, edit tx: Tx, id: Id<Hives>, wanted: Move) -> Hiv
 }
 
 fn is_quarantined(edit tx: Tx, id: Id<Apiaries>) -> Bool {
-  row.required(tx.one<Bool>("""
-    select exists (select 1 from {access.quarantined()} closed where closed.apiary_id = {id})
-    """))
+  row.required(tx.one<Bool>("select * from {access.quarantine_status(id)} status"))
 }
 
 // Every move is saved here.

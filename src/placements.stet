@@ -158,9 +158,7 @@ fn read_offered(
   standing = party.placements().where("cancelled_at is null")
   row.required(tx.one<Offered>("""
     select
-      exists (
-        select 1 from {access.quarantined()} closed where closed.apiary_id = {apiary_id}
-      ) as is_quarantined,
+      status.apiary_is_quarantined as is_quarantined,
       exists (
         select 1 from {standing}
         where placement.hive_id = {id} and placement.contract_id = {contract_id}
@@ -171,6 +169,7 @@ fn read_offered(
         where placement.hive_id = {id} and not exists (
           select 1 from {party.placements()} later where later.replaces_id = placement.id)
       ) as rented_until
+    from {access.quarantine_status(apiary_id)} status
     """))
 }
 
