@@ -75,7 +75,7 @@ test "a contract with only cancelled placements owes nobody, but can't be withdr
   })
 }
 
-test "a beekeeper is only listed as owed on contracts where they have a placement that stands" {
+test "a beekeeper is only listed as owed on contracts where they have an uncancelled placement" {
   with_server(() => {
     (ann, bo, gus) = (new_yard("ann"), new_yard("bo"), join("gus", :grower))
     (wrong, right) = (scenes.new_contract(gus), scenes.new_contract(gus))

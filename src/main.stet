@@ -29,9 +29,9 @@ claim before placements.record(_, keeper, contract, position, hive, now) inside 
   access.lock_contract returned contract
     and placements.was_chosen_under_lock(position, keeper, contract, time.date(now))
     and after access.lock_contract returned _ {
-      placements.lock_hive(contract_id: contract.id) returned hive
+      placements.lock_and_read_offered(contract_id: contract.id) returned hive
     }
-    and after placements.lock_hive returned _ { Clock.now returned now }
+    and after placements.lock_and_read_offered returned _ { Clock.now returned now }
 }
 
 // A cancellation is judged on its placement and the time as they were read under its contract's

@@ -83,7 +83,8 @@ data Booked {
   is_released: Bool = false,
 }
 
-// Each quarantine that stands has its yard and its id. `homes` has the yard that each hive is in.
+// Each quarantine that isn't lifted has its yard and its id. `homes` has the yard that each hive is
+// in.
 data Model {
   today: Int = 0,
   placed: List<Placed> = [],

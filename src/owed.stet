@@ -11,6 +11,7 @@ import ./access { Contracts, Grower, Latest, Party, Placements, Supplier }
 import ./contracts { Contract }
 import ./inputs { Paging }
 import ./pay { Average, Band, Earnings, Inspection, Money, Slot }
+import ./placements
 
 pub fn add_routes(edit router: http.Router<Text>) {
   // A large grower's report has hundreds of thousands of inspections.
@@ -71,7 +72,7 @@ fn load_page(
   paging: Paging,
   today: time.Date,
 ) -> Page<Owed> {
-  var placed = party.placements().where("cancelled_at is null")
+  var placed = placements.uncancelled(party.placements())
   if filter.contract_id is some(id) { placed = placed.where("contract_id = {id}") }
 
   suppliers = tx.page<Supplier>(access.suppliers_of(placed), "id", paging.page())
@@ -175,8 +176,8 @@ data Supply { beekeeper_id: Int, slots: List<Slot> }
 
 data Filled is Row { beekeeper_id: Int, slot: Int }
 
-fn load_supplies(edit tx: Tx, placements: sql.Rows<Placements>, id: Id<Contracts>) -> List<Supply> {
-  placed = placements.where("contract_id = {id}")
+fn load_supplies(edit tx: Tx, listed: sql.Rows<Placements>, id: Id<Contracts>) -> List<Supply> {
+  placed = listed.where("contract_id = {id}")
   filled = tx.all<Filled>(
     "select beekeeper_id, slot from {placed} where replaces_id is null order by beekeeper_id, slot"
   )

@@ -43,6 +43,11 @@ pub data Placement is Row {
 
 Placement is json.Json { writes_null = true }
 
+// A cancelled placement stays on record, but fills no slot, ties up no hive and is never paid for.
+pub fn uncancelled(placed: sql.Rows<Placements>) -> sql.Rows<Placements> {
+  placed.where("cancelled_at is null")
+}
+
 pub fn find(edit tx: Tx, party: Party, id: Id<Placements>) -> Placement {
   error.found(tx.find<Placement>(party.shown_placements(), id))
 }
@@ -86,7 +91,7 @@ fn place(
   new: NewPlacement,
 ) -> Created<Placement> {
   contract = access.lock_contract(edit tx, keeper.party(), id)
-  hive = lock_hive(edit tx, keeper, new.hive_id, contract.id)
+  hive = lock_and_read_offered(edit tx, keeper, new.hive_id, contract.id)
   now = Clock.now()
   opening = slots.opening(edit tx, keeper, contract.id, time.date(now))
   if rules.placement_refusal(contract, opening, hive.offered, time.date(now)) is some(refusal) {
@@ -103,7 +108,7 @@ fn replace_hive(
   new: NewPlacement,
 ) -> Created<Placement> {
   (contract, weak) = lock(edit tx, keeper.party(), id)
-  hive = lock_hive(edit tx, keeper, new.hive_id, contract.id)
+  hive = lock_and_read_offered(edit tx, keeper, new.hive_id, contract.id)
   now = Clock.now()
   if rules.replacement_refusal(contract, weak, hive.offered, time.date(now)) is some(refusal) {
     fail refusal.to_error()
@@ -123,8 +128,9 @@ fn cancel(keeper: Beekeeper, edit tx: Tx, id: Id<Placements>) -> Placement {
 
 data LockedHive { id: Id<Hives>, apiary_id: Id<Apiaries>, offered: Offered }
 
-// Fails with 404 unless the hive is the beekeeper's.
-fn lock_hive(
+// Locks a hive and then its apiary, and reads what decides whether it may go on the contract. This
+// fails with 404 unless the hive is the beekeeper's.
+fn lock_and_read_offered(
   edit tx: Tx,
   keeper: Beekeeper,
   id: Id<Hives>,
@@ -155,17 +161,17 @@ fn read_offered(
   apiary_id: Id<Apiaries>,
   contract_id: Id<Contracts>,
 ) -> Offered {
-  standing = party.placements().where("cancelled_at is null")
+  served = uncancelled(party.placements())
   row.required(tx.one<Offered>("""
     select
       status.apiary_is_quarantined as is_quarantined,
       exists (
-        select 1 from {standing}
+        select 1 from {served}
         where placement.hive_id = {id} and placement.contract_id = {contract_id}
       ) as was_on_contract,
       (
         select max(contract.ends_on)
-        from {standing} join {party.contracts()} on contract.id = placement.contract_id
+        from {served} join {party.contracts()} on contract.id = placement.contract_id
         where placement.hive_id = {id} and not exists (
           select 1 from {party.placements()} later where later.replaces_id = placement.id)
       ) as rented_until

@@ -24,7 +24,7 @@ EmptiedSlots is tables.Shared { name = "emptied_slot" }
 data SlotNumber is Row { slot: Int }
 
 fn highest_filled_slot(id: Id<Contracts>) -> sql.Rows<SlotNumber> {
-  filling = access.all_placements_on(id).where("cancelled_at is null")
+  filling = placements.uncancelled(access.all_placements_on(id))
   "select coalesce(max(slot), 0) as slot from {filling}"
 }
 

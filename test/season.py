@@ -41,9 +41,9 @@ def season():
         keeper, "POST", f"/placements/{mistakes[i // 2]['id']}/cancel", None, i,
     )), "already_cancelled", success=200)
     assert len(cancelled) == len(mistakes)
-    standing = HIVES - len(mistakes)
-    assert get(grower, f"/contracts/{contract}")["hives_placed"] == standing
-    assert get(grower, "/owed")["items"][0]["contracts"][0]["hives"] == standing
+    uncancelled = HIVES - len(mistakes)
+    assert get(grower, f"/contracts/{contract}")["hives_placed"] == uncancelled
+    assert get(grower, "/owed")["items"][0]["contracts"][0]["hives"] == uncancelled
 
     placed[::10] = at_once("placements in freed slots", len(mistakes), lambda i: add(
         keeper, f"/contracts/{contract}/placements", {"hive_id": mistakes[i]["hive_id"]}, i))
