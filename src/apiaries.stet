@@ -36,7 +36,7 @@ fn add_apiary(keeper: Beekeeper, edit tx: Tx, new: NewApiary) -> Created<Apiary>
     insert into {keeper.apiaries()} (beekeeper_id, name) values ({keeper.id}, {new.name})
     on conflict (beekeeper_id, name) do nothing returning *
     """)
-  Created(added else fail error.conflict("You have an apiary of that name.", code: "name_taken"))
+  Created(added else fail Refusal.name_taken.to_error())
 }
 
 pub data Hive is Json, Row { id: Id<Hives>, apiary_id: Id<Apiaries>, tag: Text }
@@ -55,7 +55,7 @@ fn add_hive(keeper: Beekeeper, edit tx: Tx, id: Id<Apiaries>, new: NewHive) -> C
     values ({keeper.id}, {apiary.id}, {new.tag})
     on conflict (beekeeper_id, tag) do nothing returning *
     """)
-  Created(added else fail error.conflict("You have a hive with that tag.", code: "tag_taken"))
+  Created(added else fail Refusal.tag_taken.to_error())
 }
 
 data Move is Json { apiary_id: Id<Apiaries> }

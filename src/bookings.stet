@@ -103,7 +103,9 @@ fn offer(grower: Grower, edit tx: Tx, id: Id<Contracts>, new: NewBooking) -> Cre
   now = Clock.now()
   tally = slots.tally(edit tx, contract.id, time.date(now))
   due_on = new.due_on else contract.deliver_by
-  rules.check_offer(contract, tally, new.hive_count, due_on, time.date(now))
+  if rules.offer_refusal(contract, tally, new.hive_count, due_on, time.date(now)) is some(refusal) {
+    fail refusal.to_error()
+  }
 
   terms = Terms { beekeeper_id: keeper.id, hive_count: new.hive_count, due_on }
   Created(details(record(edit tx, grower, contract, tally, terms, now), now))

@@ -14,6 +14,7 @@ import ./access { Bands, Contracts, Grower, Party }
 import ./bookings
 import ./inputs { Name, Paging }
 import ./pay { Band, Frames }
+import ./rules { Refusal }
 import ./slots
 
 pub fn add_routes(edit router: http.Router<Text>) {
@@ -117,11 +118,11 @@ fn withdraw(grower: Grower, edit tx: Tx, id: Id<Contracts>) {
   // A cancelled placement counts too, since its record has to stay.
   placed = grower.party().placements().where("contract_id = {id}")
   if tx.one<Int>("select id from {placed} limit 1") is not none {
-    fail error.conflict("That contract has had hives on it.", code: "has_placements")
+    fail Refusal.has_placements.to_error()
   }
 
   if bookings.any_is_accepted(edit tx, grower, id, time.date(Clock.now())) {
-    fail error.conflict("That contract has an accepted booking.", code: "has_bookings")
+    fail Refusal.has_bookings.to_error()
   }
 
   tx.delete(grower.contracts(), contract)

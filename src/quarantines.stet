@@ -9,6 +9,7 @@ import server/row_ids { Id }
 import server/verbs { Verbs }
 import ./access { Apiaries, Inspector, Party, Quarantines }
 import ./inputs { Paging }
+import ./rules { Refusal }
 
 pub fn add_routes(edit router: http.Router<Text>) {
   router.read("GET /quarantines", list_quarantines)
@@ -62,9 +63,7 @@ fn record(
 
 fn lift(inspector: Inspector, edit tx: Tx, id: Id<Quarantines>) -> Quarantine {
   quarantine = error.found(tx.find_for_update<Quarantine>(inspector.quarantines(), id))
-  if quarantine.lifted_at is not none {
-    fail error.conflict("That quarantine has been lifted.", code: "already_lifted")
-  }
+  if quarantine.lifted_at is not none { fail Refusal.already_lifted.to_error() }
 
   row.required(tx.execute_one<Quarantine>("""
     update {inspector.quarantines()} set lifted_by = {inspector.id}, lifted_at = {Clock.now()}

@@ -1,6 +1,6 @@
-// When a hive may be placed, inspected or replaced, an inspection voided, a placement cancelled,
-// and a booking offered, accepted or released. These decide from facts that a route has read under
-// its locks.
+// Every 409 that a route gives, and when a hive may be placed, inspected or replaced, an inspection
+// voided, a placement cancelled, and a booking offered, accepted or released. Each `_refusal`
+// function decides from facts that a route has read under its locks.
 import error
 import sql { Row }
 import time { Date }
@@ -10,7 +10,7 @@ import ./pay { Inspection }
 import ./placements { Placement }
 import ./slots { Opening, Tally }
 
-// A case's name is the code that the client gets with its 409.
+// A client gets 409, with the case's name as its code. Only `bad_due_on` is a 400, which has none.
 pub table Refusal    | message: error.Sentence {
   not_started        | "That contract hasn't started."
   ended              | "That contract has ended."
@@ -32,9 +32,18 @@ pub table Refusal    | message: error.Sentence {
   already_accepted   | "That booking has been accepted."
   slots_reserved     | "That contract's free slots are all held by bookings."
   not_booked         | "That contract only takes hives under an accepted booking."
+  name_taken         | "You have an apiary of that name."
+  tag_taken          | "You have a hive with that tag."
+  already_lifted     | "That quarantine has been lifted."
+  has_placements     | "That contract has had hives on it."
+  has_bookings       | "That contract has an accepted booking."
+  bad_due_on         | "due_on can't be past, or outside starts_on through deliver_by."
 }
 
-pub fn Refusal.to_error(self) -> error.Error { error.conflict(@message, code: "{self}") }
+pub fn Refusal.to_error(self) -> error.Error {
+  if self is :bad_due_on { return error.bad_request(@message) }
+  error.conflict(@message, code: "{self}")
+}
 
 // What's known of a hive that a beekeeper offers to a contract. `rented_until` is the last day of
 // the latest contract that it was placed on, apart from those where it has been replaced. A
@@ -176,19 +185,25 @@ pub spec fn can_be_due(contract: Contract, due_on: Date, today: Date) -> Bool {
     and contract.starts_on <= due_on <= contract.deliver_by
 }
 
-// This fails with the refusal, since one of them is a 400.
-pub fn check_offer(contract: Contract, tally: Tally, hive_count: Int, due_on: Date, today: Date) {
-  claim succeeds
+pub fn offer_refusal(
+  contract: Contract,
+  tally: Tally,
+  hive_count: Int,
+  due_on: Date,
+  today: Date,
+) -> Refusal? {
+  claim (result is none)
     == (can_be_due(contract, due_on, today)
       and tally.filled + tally.held + hive_count <= contract.hive_count)
 
-  if today > contract.ends_on { fail Refusal.ended.to_error() }
-  if today > contract.deliver_by { fail Refusal.delivery_closed.to_error() }
+  if today > contract.ends_on { return :ended }
+  if today > contract.deliver_by { return :delivery_closed }
   if due_on < today or due_on < contract.starts_on or due_on > contract.deliver_by {
-    fail error.bad_request("due_on can't be past, or outside starts_on through deliver_by.")
+    return :bad_due_on
   }
 
-  if hive_count > tally.spare(contract) { fail Refusal.overbooked.to_error() }
+  if hive_count > tally.spare(contract) { return :overbooked }
+  none
 }
 
 pub spec fn is_open(booking: Booking, today: Date) -> Bool {
