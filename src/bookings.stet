@@ -40,10 +40,21 @@ Booking is Json { writes_null = true }
 // This isn't stored, since a booking closes without any write.
 pub type Status = offered | accepted | released | closed
 
+// `open_on` and `accepted_on` say the same in SQL, so change them along with this.
 pub fn Booking.status_on(self, today: Date) -> Status {
   if @released_at is not none { return :released }
   if today > @due_on { return :closed }
   if @accepted_at is none { :offered } else { :accepted }
+}
+
+// The bookings for which `status_on` gives `offered` or `accepted`.
+pub fn open_on(booked: sql.Rows<Bookings>, today: Date) -> sql.Rows<Bookings> {
+  booked.where("released_at is null and due_on >= {today}")
+}
+
+// Those for which it gives `accepted`, even if they've had all of their hives.
+pub fn accepted_on(booked: sql.Rows<Bookings>, today: Date) -> sql.Rows<Bookings> {
+  open_on(booked, today).where("accepted_at is not null")
 }
 
 data Details is Json { booking: format.Flat<Booking>, status: Status }
@@ -72,15 +83,9 @@ fn lock(edit tx: Tx, party: Party, id: Id<Bookings>) -> Booking {
   booking
 }
 
-// A booking that has had all of its hives is still accepted, until it closes.
 pub fn any_is_accepted(edit tx: Tx, grower: Grower, id: Id<Contracts>, today: Date) -> Bool {
-  tx.one<Int>("""
-    select id from {grower.party().bookings()}
-    where contract_id = {id} and accepted_at is not null and released_at is null
-      and due_on >= {today}
-    limit 1
-    """)
-    is not none
+  accepted = accepted_on(grower.party().bookings(), today)
+  tx.one<Int>("select id from {accepted} where contract_id = {id} limit 1") is not none
 }
 
 data Filter is http.Query { contract_id: Id<Contracts>? = none }

@@ -197,6 +197,22 @@ test "a contract can't be withdrawn while a booking is accepted, and takes the o
   })
 }
 
+test "the status that a booking shows decides whether it holds slots and stops a withdrawal" {
+  (is_accepted, is_released) = (each(false, true), each(false, true))
+  moment = each("2027-02-05T23:59:59", "2027-02-06T00:00:00")
+  with_server(() => {
+    market = new_market(4)
+    (ann, booking) = (market.ann.keeper, created(market.book(market.ann, 2, "2027-02-05")))
+    if is_accepted { expect scenes.accept(ann, booking).status() == 200 }
+    if is_released { expect scenes.release(ann, booking).status() == 200 }
+
+    set_clock(moment)
+    status = market.gus.get("/bookings").text_at("items.0.status")
+    expect market.placed_and_held() == (0, if status is "offered" | "accepted" { 2 } else { 0 })
+    expect market.withdraw().status() == if status == "accepted" { 409 } else { 204 }
+  })
+}
+
 test "has_placements comes ahead of has_bookings" {
   with_server(() => {
     market = new_market(4)

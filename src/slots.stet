@@ -11,6 +11,7 @@ import server/row
 import server/row_ids { Id }
 import server/tables
 import ./access { Beekeeper, Bookings, Contracts }
+import ./bookings
 import ./contracts { Contract }
 import ./placements { Placement }
 
@@ -28,9 +29,13 @@ fn highest_filled_slot(id: Id<Contracts>) -> sql.Rows<SlotNumber> {
   "select coalesce(max(slot), 0) as slot from {filling}"
 }
 
+fn unfilled_bookings(id: Id<Contracts>) -> sql.Rows<Bookings> {
+  access.all_bookings_on(id).where("not is_filled")
+}
+
 // The offered and accepted bookings that still hold a slot.
 fn holding(id: Id<Contracts>, today: Date) -> sql.Rows<Bookings> {
-  access.all_bookings_on(id).where("released_at is null and due_on >= {today} and not is_filled")
+  bookings.open_on(unfilled_bookings(id), today)
 }
 
 pub data Tally is Row { filled: Int, held: Int }
@@ -91,8 +96,8 @@ pub fn opening(edit tx: Tx, keeper: Beekeeper, id: Id<Contracts>, today: Date) -
       ) as slot,
       drawn.id as booking_id, counted.held, counted.filled
     from {highest_filled_slot(id)} highest left join (
-      select id from {holding(id, today)}
-      where beekeeper_id = {keeper.id} and accepted_at is not null order by due_on, id limit 1
+      select id from {bookings.accepted_on(unfilled_bookings(id), today)}
+      where beekeeper_id = {keeper.id} order by due_on, id limit 1
     ) drawn on true left join lateral (
       select tally.held, case when tally.held > 0 then tally.filled end as filled
       from {tally_of(id, today)} tally where drawn.id is null limit 1
