@@ -1,12 +1,14 @@
 // Plays random seasons on the server and on a plain model of the rules, which shares none of its
 // code, and compares each answer and each grower's report.
 import keys
-import random
+import random { Rng }
 import server/scenarios { Reply, TestClient }
 import ./scenes { Yard, add_yard, created, fake_keys, join, refusal, sample, terms, with_server }
 
 with scenarios
 with Keys, keys.KeyChecks = fake_keys()
+
+// ## The model
 
 // Growers, beekeepers, yards, contracts and placements go by their position, and days from the
 // first. `bands` has each band's frames and its rate in cents, from the lowest up.
@@ -184,6 +186,8 @@ fn two_places(hundredths: Int) -> Text { "{hundredths / 100}.{(hundredths % 100)
 fn band_json(band: (Int, Int)) -> Text {
   "\{\"min_frames\":{band.0},\"rate\":{two_places(band.1)}}"
 }
+
+// ## Requests, each made of the server and the model
 
 data Season {
   yards: List<Yard>,
@@ -392,6 +396,8 @@ fn Season.lift(edit self, yard: Int) {
   expect @inspector.post("/quarantines/{id}/lift", "").status() == 200
 }
 
+// ## What the server shows
+
 fn expect_share(report: Reply, path: Str, share: Share) {
   expect report.int_at("{path}.hives") == share.hives
   expect report.json_at("{path}.band") == (share.band.map(band_json) else "null")
@@ -461,39 +467,6 @@ fn Season.expect_placements(self, deal: Int) {
   }
 }
 
-test "the server agrees with the model through a season" {
-  set_time_limit(5m)
-  seed = each(u64(1), 2, 3, 4, 5, 6)
-  with_server(() => {
-    var season = new_season(), rng = random.new(seed)
-    for _ in 0..5 {
-      for _ in 0..50 {
-        size = season.model.placed.size
-        match if size == 0 { 0 } else { rng.below(25) } {
-          0..=4 => season.place(rng.below(open_deal_count), rng.below(4), rng.below(4))
-          5..=11 =>
-            season.inspect(rng.below(size), rng.below(if rng.below(2) == 0 { 5 } else { 12 }))
-          12..=19 => season.replace(rng.below(size), rng.below(8))
-          20..=21 => season.cancel(rng.below(size))
-          22..=23 => season.cancel(size - 1)
-          else => season.declare(rng.below(4))
-        }
-
-        if rng.below(4) == 0 { season.lift(rng.below(4)) }
-        season.expect_report(rng.below(2))
-      }
-
-      for deal in 0..deals.size { season.expect_placements(deal) }
-      scenes.pass_days(1)
-      season.model.today += 1
-    }
-
-    // A season that never reaches a replacement or a cancellation would test too little.
-    expect season.model.placed.any(placed => placed.replaces is not none)
-    expect season.model.placed.any(placed => placed.is_cancelled)
-  })
-}
-
 fn Season.expect_bookings(self, deal: Int) {
   shown = @inspector.get("/contracts/{@contracts[deal]}")
   expect shown.int_at("hives_held") == @model.held(deal)
@@ -512,44 +485,6 @@ fn Season.expect_bookings(self, deal: Int) {
     agreed = expected.filter(it => it.keeper == keeper and it.is_accepted).sum(it => it.count)
     expect @model.filling(deal).count(it => keeper_of(it.yard) == keeper) <= agreed
   }
-}
-
-test "the server agrees with the model through a season with bookings" {
-  set_time_limit(5m)
-  seed = each(u64(1), 2, 3, 4, 5, 6)
-  with_server(() => {
-    var season = new_season(), rng = random.new(seed)
-    for _ in 0..5 {
-      for _ in 0..70 {
-        (placed, booked) = (season.model.placed.size, season.model.booked.size)
-        deal = rng.below(deals.size)
-        match rng.below(25) {
-          0..=5 => season.book(deal, rng.below(2), 1 + rng.below(2), rng.below(3))
-          6..=9 if booked > 0 => season.accept(booked - 1)
-          10 if booked > 0 => season.accept(rng.below(booked))
-          11..=12 if booked > 0 => season.release(rng.below(booked), rng.below(2) == 0)
-          13..=14 if placed > 0 => season.cancel(placed - 1 - rng.below(min(placed, 3)))
-          15 if placed > 0 => {
-            at = rng.below(placed)
-            season.inspect(at, rng.below(5))
-            season.replace(at, rng.below(8))
-          }
-          else => season.place(deal, rng.below(4), rng.below(4))
-        }
-
-        season.expect_bookings(deal)
-      }
-
-      for deal in 0..deals.size { season.expect_placements(deal) }
-      for grower in 0..2 { season.expect_report(grower) }
-      scenes.pass_days(1)
-      season.model.today += 1
-    }
-
-    // A season that never draws on a booking, or never releases one, would test too little.
-    expect season.model.placed.any(placed => placed.booking is not none)
-    expect season.model.booked.any(booked => booked.is_released)
-  })
 }
 
 fn Season.expect_hives(self, yard: Int) {
@@ -576,44 +511,6 @@ fn Season.expect_whereabouts(self, deal: Int) {
   }
 }
 
-test "the server agrees with the model through a season with moves" {
-  set_time_limit(5m)
-  seed = each(u64(1), 2, 3, 4)
-  with_server(() => {
-    var season = new_season(), rng = random.new(seed)
-    for _ in 0..4 {
-      for _ in 0..70 {
-        placed = season.model.placed.size
-        match rng.below(20) {
-          0..=4 => season.place(rng.below(open_deal_count), rng.below(4), rng.below(4))
-          5..=7 if placed > 0 => {
-            at = rng.below(placed)
-            season.inspect(at, rng.below(9))
-            season.replace(at, rng.below(8))
-          }
-          8 if placed > 0 => season.cancel(placed - 1)
-          9 => season.declare(rng.below(4))
-          10..=11 => season.lift(rng.below(4))
-          else => {
-            season.move(season.yards[rng.below(4)].hives[rng.below(4)], rng.below(4))
-            season.expect_report(rng.below(2))
-          }
-        }
-      }
-
-      for yard in 0..4 { season.expect_hives(yard) }
-      for deal in 0..deals.size { season.expect_whereabouts(deal) }
-      for deal in 0..deals.size { season.expect_placements(deal) }
-      scenes.pass_days(1)
-      season.model.today += 1
-    }
-
-    // A season in which no hive moves before it's placed, or none after, would test too little.
-    expect season.model.placed.any(placed => not season.yards[placed.yard].hives.has(placed.hive))
-    expect season.model.placed.any(placed => season.model.homes[placed.hive] != placed.yard)
-  })
-}
-
 fn Season.expect_inspections(self, placed: Placed) {
   listed = @growers[deals[placed.deal].grower].get("/placements/{placed.id}/inspections")
   expect scenes.ids(listed) == placed.seen.map(seen => seen.id)
@@ -625,46 +522,154 @@ fn Season.expect_inspections(self, placed: Placed) {
   }
 }
 
+// ## Seasons
+
+// Takes random steps each day, and compares all that the server shows with the model at the end of
+// it. Returns the season as it ended, so that a test can see that it reached enough.
+fn play(seed: u64, days: Int, steps_a_day: Int, step: fn(edit Season, edit Rng)) -> Season {
+  var season = new_season(), rng = random.new(seed)
+  for _ in 0..days {
+    for _ in 0..steps_a_day { step(edit season, edit rng) }
+
+    for yard in 0..4 { season.expect_hives(yard) }
+    for grower in 0..2 { season.expect_report(grower) }
+    for deal in 0..deals.size {
+      season.expect_placements(deal)
+      season.expect_whereabouts(deal)
+      season.expect_bookings(deal)
+    }
+
+    scenes.pass_days(1)
+    season.model.today += 1
+  }
+
+  for placed in season.model.placed { season.expect_inspections(placed) }
+  season
+}
+
+fn step_with_replacements(edit season: Season, edit rng: Rng) {
+  size = season.model.placed.size
+  match if size == 0 { 0 } else { rng.below(25) } {
+    0..=4 => season.place(rng.below(open_deal_count), rng.below(4), rng.below(4))
+    5..=11 => season.inspect(rng.below(size), rng.below(if rng.below(2) == 0 { 5 } else { 12 }))
+    12..=19 => season.replace(rng.below(size), rng.below(8))
+    20..=21 => season.cancel(rng.below(size))
+    22..=23 => season.cancel(size - 1)
+    else => season.declare(rng.below(4))
+  }
+
+  if rng.below(4) == 0 { season.lift(rng.below(4)) }
+  season.expect_report(rng.below(2))
+}
+
+test "the server agrees with the model through a season" {
+  set_time_limit(5m)
+  seed = each(u64(1), 2, 3, 4, 5, 6)
+  with_server(() => {
+    model = play(seed, days: 5, steps_a_day: 50, step: step_with_replacements).model
+
+    // A season that never reaches a replacement or a cancellation would test too little.
+    expect model.placed.any(placed => placed.replaces is not none)
+    expect model.placed.any(placed => placed.is_cancelled)
+  })
+}
+
+fn step_with_bookings(edit season: Season, edit rng: Rng) {
+  (placed, booked) = (season.model.placed.size, season.model.booked.size)
+  deal = rng.below(deals.size)
+  match rng.below(25) {
+    0..=5 => season.book(deal, rng.below(2), 1 + rng.below(2), rng.below(3))
+    6..=9 if booked > 0 => season.accept(booked - 1)
+    10 if booked > 0 => season.accept(rng.below(booked))
+    11..=12 if booked > 0 => season.release(rng.below(booked), rng.below(2) == 0)
+    13..=14 if placed > 0 => season.cancel(placed - 1 - rng.below(min(placed, 3)))
+    15 if placed > 0 => {
+      at = rng.below(placed)
+      season.inspect(at, rng.below(5))
+      season.replace(at, rng.below(8))
+    }
+    else => season.place(deal, rng.below(4), rng.below(4))
+  }
+
+  season.expect_bookings(deal)
+}
+
+test "the server agrees with the model through a season with bookings" {
+  set_time_limit(5m)
+  seed = each(u64(1), 2, 3, 4, 5, 6)
+  with_server(() => {
+    model = play(seed, days: 5, steps_a_day: 70, step: step_with_bookings).model
+
+    // A season that never draws on a booking, or never releases one, would test too little.
+    expect model.placed.any(placed => placed.booking is not none)
+    expect model.booked.any(booked => booked.is_released)
+  })
+}
+
+fn step_with_moves(edit season: Season, edit rng: Rng) {
+  placed = season.model.placed.size
+  match rng.below(20) {
+    0..=4 => season.place(rng.below(open_deal_count), rng.below(4), rng.below(4))
+    5..=7 if placed > 0 => {
+      at = rng.below(placed)
+      season.inspect(at, rng.below(9))
+      season.replace(at, rng.below(8))
+    }
+    8 if placed > 0 => season.cancel(placed - 1)
+    9 => season.declare(rng.below(4))
+    10..=11 => season.lift(rng.below(4))
+    else => {
+      season.move(season.yards[rng.below(4)].hives[rng.below(4)], rng.below(4))
+      season.expect_report(rng.below(2))
+    }
+  }
+}
+
+test "the server agrees with the model through a season with moves" {
+  set_time_limit(5m)
+  seed = each(u64(1), 2, 3, 4)
+  with_server(() => {
+    season = play(seed, days: 4, steps_a_day: 70, step: step_with_moves)
+
+    // A season in which no hive moves before it's placed, or none after, would test too little.
+    expect season.model.placed.any(placed => not season.yards[placed.yard].hives.has(placed.hive))
+    expect season.model.placed.any(placed => season.model.homes[placed.hive] != placed.yard)
+  })
+}
+
+fn step_with_voids(edit season: Season, edit rng: Rng) {
+  size = season.model.placed.size
+  recent = if size == 0 { 0 } else { size - 1 - rng.below(min(size, 4)) }
+  match if size == 0 { 0 } else { rng.below(20) } {
+    0..=3 => season.place(rng.below(open_deal_count), rng.below(4), rng.below(4))
+    4..=7 => season.inspect(recent, rng.below(10))
+    8..=10 => {
+      season.inspect(recent, rng.below(4))
+      season.replace(recent, rng.below(8))
+    }
+    11..=12 => season.replace(recent, rng.below(8))
+    13..=14 => season.void(rng.below(size), rng.below(4))
+    15..=16 => season.void(recent, rng.below(2))
+    17 => season.cancel(recent)
+    else => {
+      season.inspect(recent, rng.below(10))
+      for back in 0..season.model.placed[recent].seen.size { season.void(recent, back) }
+      season.cancel(recent)
+    }
+  }
+
+  season.expect_report(rng.below(2))
+}
+
 test "the server agrees with the model through a season with voids" {
   set_time_limit(5m)
   seed = each(u64(1), 2, 3, 4)
   with_server(() => {
-    var season = new_season(), rng = random.new(seed)
-    for _ in 0..5 {
-      for _ in 0..50 {
-        size = season.model.placed.size
-        recent = if size == 0 { 0 } else { size - 1 - rng.below(min(size, 4)) }
-        match if size == 0 { 0 } else { rng.below(20) } {
-          0..=3 => season.place(rng.below(open_deal_count), rng.below(4), rng.below(4))
-          4..=7 => season.inspect(recent, rng.below(10))
-          8..=10 => {
-            season.inspect(recent, rng.below(4))
-            season.replace(recent, rng.below(8))
-          }
-          11..=12 => season.replace(recent, rng.below(8))
-          13..=14 => season.void(rng.below(size), rng.below(4))
-          15..=16 => season.void(recent, rng.below(2))
-          17 => season.cancel(recent)
-          else => {
-            season.inspect(recent, rng.below(10))
-            for back in 0..season.model.placed[recent].seen.size { season.void(recent, back) }
-            season.cancel(recent)
-          }
-        }
-
-        season.expect_report(rng.below(2))
-      }
-
-      for deal in 0..deals.size { season.expect_placements(deal) }
-      scenes.pass_days(1)
-      season.model.today += 1
-    }
-
-    for placed in season.model.placed { season.expect_inspections(placed) }
+    model = play(seed, days: 5, steps_a_day: 50, step: step_with_voids).model
 
     // A season would test too little unless a cancelled hive and a replaced one lost every reading.
-    cleared = season.model.placed.filter(it => not it.seen.is_empty() and it.standing().is_empty())
+    cleared = model.placed.filter(it => not it.seen.is_empty() and it.standing().is_empty())
     expect cleared.any(placed => placed.is_cancelled)
-    expect cleared.any(placed => season.model.replacement_of(placed) is not none)
+    expect cleared.any(placed => model.replacement_of(placed) is not none)
   })
 }
