@@ -1,7 +1,21 @@
 // The tables, and the rules that the database keeps whichever route writes to it.
+//
+// Every `db_rules` rule that's written out here is in force. Those that a later step drops are
+// written in dropped_rules.stet instead, so when you drop another, move it there. Together with the
+// tables' constraints, today's rules say that:
+// - A contract and its bands are never edited, and a new one ends within 365 days of its start.
+// - A hive only changes by a move among its beekeeper's apiaries, and never out of a quarantine.
+// - A quarantine is lifted once at most, a placement cancelled once and an inspection voided once.
+//   Nothing else about them changes, and none is deleted.
+// - A placement, a replacement, an inspection, a void and a cancellation each meet what rules.stet
+//   asks, going by the time in the row. Held slots are the exception, since no rule adds them up.
+// - A slot has room for one uncancelled original and one replacement.
+// - A booking fits its contract, keeps its terms and is never overdrawn. It's accepted once and
+//   released once at most, by `due_on`, and is only deleted with its contract.
 import server/db
 import server/db_rules
 import server/idempotency_sql
+import ./dropped_rules
 
 pub type Migrations {}
 
@@ -41,8 +55,7 @@ pub Migrations is db.Schema {
         """,
     ),
 
-    // Moving a hive to another apiary would be a way around a quarantine.
-    db_rules.on_update("hive_is_final", "hive", "false"),
+    dropped_rules.hive_is_final,
     db.step(
       "create_quarantine",
       """
@@ -77,7 +90,7 @@ pub Migrations is db.Schema {
           primary key (contract_id, min_frames))
         """,
     ),
-    db_rules.on_update("contract_is_final", "contract", "false"),
+    dropped_rules.contract_is_final,
     db_rules.on_update("band_is_final", "band", "false"),
     db_rules.on_delete(
       "band_lasts_as_long_as_contract",
@@ -87,6 +100,8 @@ pub Migrations is db.Schema {
 
     // A replacement takes the slot of the placement that it replaces, and a slot has room for one
     // original and one replacement. So there's no second replacement, of either hive.
+    // `add_placement_cancelled_at` remakes `hive_serves_once` and `one_replacement_in_slot`, so
+    // that they leave out cancelled placements.
     db.step(
       "create_placement",
       """
@@ -112,7 +127,7 @@ pub Migrations is db.Schema {
         create index placement_by_replaced on placement (replaces_id)
         """,
     ),
-    db_rules.on_update("placement_is_final", "placement", "false"),
+    dropped_rules.placement_is_final,
     db_rules.on_delete("placement_is_kept", "placement", "false"),
     db_rules.on_insert(
       "placement_fits_contract",
@@ -133,17 +148,7 @@ pub Migrations is db.Schema {
           where hive.id = new.hive_id and quarantine.lifted_at is null)
         """,
     ),
-    db_rules.on_insert(
-      "hive_is_in_one_field",
-      "placement",
-      """
-        not exists (
-          select 1 from placement other join contract on contract.id = other.contract_id
-          where other.hive_id = new.hive_id and other.id <> new.id
-            and contract.ends_on >= (new.placed_at at time zone 'UTC')::date
-            and not exists (select 1 from placement later where later.replaces_id = other.id))
-        """,
-    ),
+    dropped_rules.hive_is_in_one_field,
     db_rules.on_insert(
       "bands_come_before_hives",
       "band",
@@ -161,18 +166,9 @@ pub Migrations is db.Schema {
         create index inspection_by_placement on inspection (placement_id, id)
         """,
     ),
-    db_rules.on_update("inspection_is_final", "inspection", "false"),
+    dropped_rules.inspection_is_final,
     db_rules.on_delete("inspection_is_kept", "inspection", "false"),
-    db_rules.on_insert(
-      "only_weak_hive_is_replaced",
-      "placement",
-      """
-        new.replaces_id is null
-          or (select frames from inspection where placement_id = new.replaces_id
-              order by id desc limit 1)
-            < (select min_frames from contract where id = new.contract_id)
-        """,
-    ),
+    dropped_rules.only_weak_hive_is_replaced,
     db_rules.on_insert(
       "inspection_fits_contract",
       "inspection",
@@ -250,17 +246,7 @@ pub Migrations is db.Schema {
           primary key (contract_id, slot))
         """,
     ).block_rollback(),
-    db_rules.on_update(
-      "placement_is_only_cancelled",
-      "placement",
-      """
-        old.cancelled_at is null and new.cancelled_at is not null
-          and new.id = old.id and new.contract_id = old.contract_id and new.slot = old.slot
-          and new.beekeeper_id = old.beekeeper_id and new.hive_id = old.hive_id
-          and new.placed_at = old.placed_at
-          and new.replaces_id is not distinct from old.replaces_id
-        """,
-    ),
+    dropped_rules.placement_is_only_cancelled,
     db_rules.drop("placement_is_final"),
     db_rules.on_update(
       "cancelled_before_contract_ends",
@@ -271,14 +257,7 @@ pub Migrations is db.Schema {
             <= (select ends_on from contract where id = new.contract_id)
         """,
     ),
-    db_rules.always(
-      "cancelled_hive_has_no_inspection",
-      "placement",
-      """
-        cancelled_at is null
-          or not exists (select 1 from inspection where placement_id = placement.id)
-        """,
-    ),
+    dropped_rules.cancelled_hive_has_no_inspection,
     db_rules.on_insert(
       "hive_is_in_one_field_at_a_time",
       "placement",
