@@ -20,9 +20,7 @@
 ## Other rules
 
 ### Amounts
-- A hive and its replacement share one *slot* of the contract, and a slot gives the average one reading at most: the replacement's latest inspection, or while it has none, the original's.
-- A weak hive that isn't replaced is paid at the band's rate, and its weakness pulls the average down.
-- A beekeeper who is never sampled on a contract is owed nothing for it, and the report says `unsampled`.
+- `/owed` gives each amount a `status` of `in_band`, `below_bands` or `unsampled`, so that a grower can tell weak hives from ones that nobody has seen.
 - A contract's bands may be sent in any order, and their rates needn't rise.
 - `/owed` only lists a beekeeper for contracts on which they have a placement that isn't cancelled.
 

@@ -1,7 +1,7 @@
 // An HTTP service for growers who rent beehives, on Postgres. Any number of copies can share the
 // database. database.stet has the tables, and access.stet says who may do what.
 //
-// NOTES.md lists what must always hold, and README.md says what keeps each of those rules.
+// NOTES.md lists what must always hold, and README.md says what's proved and what's tested.
 
 import cores
 import keys
